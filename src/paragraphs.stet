@@ -1,0 +1,35 @@
+// Splits a file into its cards, which are paragraphs with blank lines between them.
+import unicode
+
+pub data Paragraph {
+  line: Int,   // This is the line that it starts on, counting from 1.
+  text: Text,  // Its words have one space between them, however they were typed.
+}
+
+pub data NotUtf8 { line: Int }
+
+const byte_order_mark = "\u{feff}"
+
+pub fn split(file: [u8]) -> List<Paragraph> {
+  var paragraphs = List<Paragraph>(), current: Paragraph? = none, line = 0
+  with_line_feeds = file.replace("\r\n", "\n").replace("\r", "\n")
+  for bytes in with_line_feeds.split('\n') {
+    line += 1
+
+    // Guessing at another encoding would misspell words without anyone's noticing.
+    typed = bytes.utf8() else fail NotUtf8 { line }
+
+    // Files that were joined together can have a byte order mark on any line.
+    text = unicode.words(typed.trim_prefix(byte_order_mark)).join(" ")
+    if text.is_empty() {
+      if current.take() is some(finished) { paragraphs.push(finished) }
+    } else if edit current is some(paragraph) {
+      paragraph.text.add(" {text}")
+    } else {
+      current = Paragraph { line, text }
+    }
+  }
+
+  if current is some(finished) { paragraphs.push(finished) }
+  paragraphs
+}
