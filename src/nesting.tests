@@ -1,0 +1,19 @@
+fn digits(depths: [Int]) -> Text { depths.map(depth => "{depth}").join("") }
+
+expect digits(guess_depths("a[b[c]]".char_list())) == "00112210"
+expect digits(guess_depths("[a[b]".char_list())) == "000110"
+expect digits(guess_depths("]a[".char_list())) == "0000"
+expect digits(aside_depths(`a "b" (c)`.char_list())) == "0001100110"
+expect digits(aside_depths(`7" a 9"`.char_list())) == "00000000"
+
+test "agrees with pairing by a stack" (steps: List<Step>) {
+  var expected = List.filled(steps.size + 1, 0), open = List<Int>()
+  for at, step in steps {
+    if step == 1 { open.push(at) }
+    if step == -1 and open.pop() is some(opener) {
+      for inside in opener + 1..=at { expected[inside] += 1 }
+    }
+  }
+
+  expect paired_depths(steps) == expected
+}
