@@ -1,0 +1,77 @@
+// Finds a card's words: the runs of characters between spaces, brackets and the marks that might
+// separate fields.
+import unicode
+
+pub fn is_dash(char: Char) -> Bool { char is '-' | '‐' | '–' | '—' | '―' }
+
+// Only these characters can ever be left out from between two fields.
+pub fn is_punctuation(char: Char) -> Bool {
+  is_dash(char) or char is ' ' | ':' | '/' | ';' | '=' | ',' | '.' | '[' | ']'
+}
+
+// What a word starts with. A script without capitals counts as `other`.
+pub type Shape = capitalized | lowercase | number | other
+
+pub data Word {
+  start: Size,
+  end: Size,
+  key: Text,  // This is for looking it up: in lower case, with no symbols at its ends.
+  shape: Shape,
+}
+
+fn is_symbol(char: Char) -> Bool { unicode.is_punctuation_or_symbol(char) }
+
+pub fn text_of(chars: [Char]) -> Text {
+  var text = ""
+  for char in chars { text.push_char(char) }
+  text
+}
+
+fn shape_of(bare: Str) -> Shape {
+  for first in bare.chars {
+    if unicode.is_upper(first) { return :capitalized }
+    if unicode.is_lower(first) { return :lowercase }
+    return if first.is_digit() { :number } else { :other }
+  }
+
+  :other
+}
+
+fn Word.new(chars: [Char], start: Size, end: Size) -> Word {
+  typed = text_of(chars[start..end])
+  bare = unicode.trim_where(typed, is_symbol)
+
+  // Catalogs often store an accent apart from its letter.
+  Word { start, end, key: unicode.nfc(unicode.lower(bare)), shape: shape_of(bare) }
+}
+
+pub fn find(chars: [Char]) -> List<Word> {
+  var words = List<Word>(), start = 0
+  for at, char in chars {
+    if not is_punctuation(char) { continue }
+    if start < at { words.push(Word(chars, start, at)) }
+    start = at + 1
+  }
+
+  if start < chars.size { words.push(Word(chars, start, chars.size)) }
+  words
+}
+
+// Whether the word is in a vocabulary, which is in lower case.
+pub fn Word.is_in(self, vocabulary: Set<Text>) -> Bool { vocabulary.has(@key) }
+
+pub fn vocabulary(entries: Str) -> Set<Text> { Set.of(entries.words().map(entry => "{entry}")) }
+
+pub fn Word.is_single_letter(self) -> Bool {
+  @shape is :capitalized | :lowercase and @key.char_count() == 1
+}
+
+const abbreviations = vocabulary("""
+  ed eds edn éd aufl ausg rev enl corr abr augm repr tr trans comp introd illus ill col al etc
+  mr mrs ms dr prof st ste mt ft jr sr co inc ltd bros corp dept univ pub publ assoc soc govt
+  pp vol vols no nos pt pts cm mm ca ser pbk hbk bibl port ports facsim facsims diagrs
+  mass conn calif pa va md mich minn wis ind tenn tex fla ont eng
+  """)
+
+// Whether a period after this word belongs to it.
+pub fn Word.is_abbreviation(self) -> Bool { @is_single_letter() or @is_in(abbreviations) }
