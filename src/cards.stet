@@ -1,0 +1,180 @@
+// Finds the marks on a card that might separate fields. Whether they do is decided elsewhere.
+import ./nesting
+import ./words { Word, is_dash }
+
+// Where several marks lie between the same two words, the one with the highest rank is used.
+pub table Kind | rank: Int {
+  period_dash  | 6  // ". —", however it's spaced
+  dash         | 5
+  slash        | 4
+  colon        | 3
+  equals       | 3
+  semicolon    | 2
+  comma        | 1
+  hyphen       | 0
+  period       | 0
+  abbreviation | 0  // The period that ends an abbreviation, and stays with it.
+}
+
+// Which sides of a mark have a space.
+pub type Spacing = both | before | after | neither
+
+pub data Mark {
+  kind: Kind,
+  spacing: Spacing,
+  // If the mark separates two fields, the characters from start to end are in neither.
+  start: Size,
+  end: Size,
+  next_word: Size,  // This is an index into the card's words.
+  is_in_aside: Bool,
+}
+
+pub type Card {
+  pub readonly chars: List<Char>,
+  pub readonly guess_depths: List<Int>,
+  pub readonly words: List<Word>,
+  pub readonly marks: List<Mark>,  // There's at most one between a word and the next.
+  pub readonly end: Size,          // This leaves out the period that closes the description.
+}
+
+// A mark by itself, without the spaces around it.
+data Sign { kind: Kind, start: Size, end: Size }
+
+table plain_kind(char: Char) -> Kind? {
+  '/'  => :slash
+  ':'  => :colon
+  '='  => :equals
+  ';'  => :semicolon
+  ','  => :comma
+  else => none
+}
+
+// The functions that take a `gap` get the punctuation and spaces that follow the word `previous`.
+// Their positions count from the start of the gap.
+
+fn start_of_run(gap: [Char], end: Size, is_in_run: fn(Char) -> Bool) -> Size {
+  var start = end
+  while start > 0 and is_in_run(gap[start - 1]) { start -= 1 }
+  start
+}
+
+fn end_of_run(gap: [Char], start: Size, is_in_run: fn(Char) -> Bool) -> Size {
+  var end = start
+  while end < gap.size and is_in_run(gap[end]) { end += 1 }
+  end
+}
+
+fn is_space(char: Char) -> Bool { char == ' ' }
+
+// Whether the period at this position ends an abbreviation or an ellipsis.
+fn is_period_of_words(previous: Word, gap: [Char], at: Size) -> Bool {
+  (at == 0 and previous.is_abbreviation()) or (at >= 2 and gap[at - 2] == '.' == gap[at - 1])
+}
+
+fn dash_sign(previous: Word, gap: [Char], start: Size) -> Sign? {
+  end = end_of_run(gap, start, is_dash)
+  follows_number = start == 0 and previous.shape is :number
+  if follows_number and gap.get(end) == ']' { return none }  // These are unknown digits: [19--].
+
+  is_short = end == start + 1 and gap[start] is '-' | '‐' | '–'
+  spaces_start = start_of_run(gap, start, is_space)
+  if spaces_start > 0 and gap[spaces_start - 1] == '.' {
+    period = spaces_start - 1
+    if not is_period_of_words(previous, gap, period) {
+      return Sign { kind: :period_dash, start: period, end }
+    }
+
+    // "J.-P. Sartre" and "Well ... — no" are ordinary writing.
+    is_ordinary = period > 0 or (is_short and gap.size == 2)
+    return Sign { kind: if is_ordinary { :dash } else { :period_dash }, start, end }
+  }
+
+  is_spaced = spaces_start < start and gap.get(end) == ' '
+  Sign { kind: if is_short and not is_spaced { :hyphen } else { :dash }, start, end }
+}
+
+fn sign_at(previous: Word, gap: [Char], at: Size) -> Sign? {
+  if is_dash(gap[at]) {
+    return if at > 0 and is_dash(gap[at - 1]) { none } else { dash_sign(previous, gap, at) }
+  }
+
+  if gap[at] == '.' {
+    if is_period_of_words(previous, gap, at) {
+      return Sign { kind: :abbreviation, start: at + 1, end: at + 1 }
+    }
+
+    return Sign { kind: :period, start: at, end: at + 1 }
+  }
+
+  Sign { kind: try plain_kind(gap[at]), start: at, end: at + 1 }
+}
+
+fn strongest_sign(previous: Word, gap: [Char]) -> Sign? {
+  var strongest: Sign? = none
+  for at in 0..gap.size {
+    sign = sign_at(previous, gap, at) else continue
+    if strongest is some(other) and other.kind.rank > sign.kind.rank { continue }
+    strongest = sign
+  }
+
+  strongest
+}
+
+table spacing_of(has_space_before: Bool, has_space_after: Bool) -> Spacing {
+  true  | true  => :both
+  true  | false => :before
+  false | true  => :after
+  false | false => :neither
+}
+
+// Widens a sign over the spaces around it. It also takes in the bracket of "[London :] Penguin",
+// which would otherwise be left with no guessed word beside it. `depths` are the gap's own.
+fn widen(sign: Sign, gap: [Char], depths: [Int]) -> (Size, Size) {
+  var start = start_of_run(gap, sign.start, is_space), end = end_of_run(gap, sign.end, is_space)
+  if start > 0 and depths[start - 1] < depths[start] {
+    start = start_of_run(gap, start - 1, is_space)
+  }
+
+  if end < gap.size and depths[end + 1] < depths[end] { end = end_of_run(gap, end + 1, is_space) }
+  (start, end)
+}
+
+fn find_marks(chars: [Char], card_words: [Word], guess_depths: [Int]) -> List<Mark> {
+  aside_depths = nesting.aside_depths(chars)
+  var marks = List<Mark>()
+  for next_word in 1..card_words.size {
+    previous = card_words[next_word - 1]
+    gap = chars[previous.end..card_words[next_word].start]
+    depths = guess_depths[previous.end..card_words[next_word].start + 1]
+    sign = strongest_sign(previous, gap) else continue
+    (start, end) = widen(sign, gap, depths)
+    if depths[start] > 1 or depths[end] > 1 { continue }  // A guess inside a guess stays whole.
+
+    marks.push(Mark {
+      kind: sign.kind,
+      spacing: spacing_of(gap[start..sign.start].has(' '), gap[sign.end..end].has(' ')),
+      start: previous.end + start,
+      end: previous.end + end,
+      next_word,
+      is_in_aside: aside_depths[previous.end] > 0,
+    })
+  }
+
+  marks
+}
+
+fn end_of_description(chars: [Char], card_words: [Word]) -> Size {
+  last = card_words.last() else return chars.size
+  gap = chars[last.end..]
+  if gap.last() != '.' or is_period_of_words(last, gap, gap.size - 1) { return chars.size }
+  last.end + start_of_run(gap, gap.size - 1, is_space)
+}
+
+pub fn Card.new(text: Str) -> Card {
+  chars = text.char_list()
+  card_words = words.find(chars)
+  guess_depths = nesting.guess_depths(chars)
+  marks = find_marks(chars, card_words, guess_depths)
+  end = end_of_description(chars, card_words)
+  Card { chars, guess_depths, words: card_words, marks, end }
+}
