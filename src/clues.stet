@@ -1,0 +1,150 @@
+// Looks at the words after a mark for signs of which field would start there.
+import ./cards { Card, Kind }
+import ./vocabulary
+import ./words { Word, is_dash }
+
+pub type Clue =
+  | lowercase
+  | article
+  | role              // edited by
+  | full_name         // Jane Austen
+  | single_name       // Shakespeare
+  | edition           // 2nd rev. ed.
+  | possible_edition  // Penguin classics ed.
+  | place
+  | publisher
+  | year
+  | extent  // xii, 300 p.
+  | parenthesis
+  | note
+  | isbn
+
+// A field shows what it is in its first few words. Looking no further keeps the time for a card
+// in proportion to its length.
+const lookahead = 8
+
+// The first words after a mark, up to the next mark that isn't of one of the kinds in `across`.
+fn phrase(card: Card, mark: Size, across: [Kind]) -> [Word] {
+  start = card.marks[mark].next_word
+  end = min(start + lookahead, card.words.size)
+  for later in card.marks[mark + 1..] {
+    if later.next_word >= end { break }
+    if not across.has(later.kind) { return card.words[start..later.next_word] }
+  }
+
+  card.words[start..end]
+}
+
+fn starts_with_entry(phrase: [Word], entries: Set<Text>) -> Bool {
+  var key = ""
+  for word in phrase.first_items(3) {
+    key.add(word.key)
+    if entries.has(key) { return true }
+    key.push('_')
+  }
+
+  false
+}
+
+fn name_clue(phrase: [Word]) -> Clue? {
+  if phrase[0].is_in(vocabulary.roles) { return :role }
+  is_name = phrase[0].shape is :capitalized and phrase.all(word => {
+    word.shape is :capitalized | :other or word.is_in(vocabulary.name_particles)
+  })
+
+  if not is_name { none } else if phrase.size > 1 { :full_name } else { :single_name }
+}
+
+fn edition_clue(phrase: [Word]) -> Clue? {
+  at = try phrase.find_where(word => word.is_in(vocabulary.edition_words))
+  if at == 0 { return none }  // "Ed. by Smith" and "Ed McBain" are people.
+  is_certain = phrase[..at].all(word => {
+    word.shape is :number or word.is_in(vocabulary.edition_adjectives) or word.key == "and"
+  })
+
+  if is_certain and phrase[0].key != "and" { :edition } else { :possible_edition }
+}
+
+const roman_digits = ascii_set("ivxlcdm")
+
+fn is_roman(word: Word) -> Bool {
+  not word.key.is_empty() and word.key.bytes.all(byte => roman_digits.has(byte))
+}
+
+// Accepts 1987, c1987, 198-, 19-- and MDCCLX.
+fn is_year(card: Card, word: Word) -> Bool {
+  if is_roman(word) {
+    return word.key.size > 2 and word.key.first_bytes(2) is "md" | "mc" | "mm"
+  }
+
+  number = word.key.trim_prefix("c").trim_prefix("p").parse_digits(10) else return false
+  is_unfinished = card.chars.get(word.end) is some(next) and is_dash(next)
+  1400 <= number < 2200 or (is_unfinished and (14 <= number < 22 or 140 <= number < 220))
+}
+
+fn is_date(card: Card, phrase: [Word]) -> Bool {
+  if starts_with_entry(phrase, vocabulary.no_date) { return true }
+  at = phrase.find_where(word => not (word.key.is_empty() or word.is_in(vocabulary.before_year)))
+    else return false
+
+  // "1540 Broadway" is an address, and "1540 p." is a long book.
+  if phrase.get(at + 1) is some(next)
+      and (next.shape is :capitalized or next.is_in(vocabulary.units)) {
+    return false
+  }
+
+  is_year(card, phrase[at])
+}
+
+fn is_extent(phrase: [Word]) -> Bool {
+  // The "v" of "3 v." is a unit, but that of "v, 30 p." is a number.
+  for at, word in phrase {
+    if (at > 0 and word.is_in(vocabulary.units)) or is_number_with_unit(word) { return true }
+    if word.shape is not :number and not is_roman(word) { break }
+  }
+
+  false
+}
+
+const digits = ascii_set("0123456789")
+
+// Accepts the "300p" of a typist who dropped the space.
+fn is_number_with_unit(word: Word) -> Bool {
+  word.shape is :number and vocabulary.units.has(word.key.trim_start_chars(digits))
+}
+
+// Returns the clues in the words after the card's mark with this index.
+pub fn after(card: Card, mark: Size) -> List<Clue> {
+  short = phrase(card, mark, [:abbreviation])
+  hyphenated = phrase(card, mark, [:abbreviation, :hyphen])
+  first = short[0]
+
+  var clues = List<Clue>()
+  if first.shape is :lowercase { clues.push(:lowercase) }
+  if first.shape is :capitalized and first.is_in(vocabulary.articles) { clues.push(:article) }
+  if name_clue(hyphenated) is some(clue) { clues.push(clue) }
+
+  // The periods and commas are for "2. Aufl." and "2nd, rev. ed."
+  across: List<Kind> = if first.shape is :number {
+    [:abbreviation, :period, :comma]
+  } else {
+    [:abbreviation]
+  }
+
+  if edition_clue(phrase(card, mark, across)) is some(clue) { clues.push(clue) }
+
+  // "Oxford University Press" is a publisher, though it starts with a place.
+  if short.any(word => word.is_in(vocabulary.publisher_words))
+      or starts_with_entry(short, vocabulary.unknown_publisher) {
+    clues.push(:publisher)
+  } else if starts_with_entry(short, vocabulary.places) {
+    clues.push(:place)
+  }
+
+  if is_date(card, short) { clues.push(:year) }
+  if is_extent(phrase(card, mark, [:comma])) { clues.push(:extent) }
+  if card.chars[first.start] == '(' { clues.push(:parenthesis) }
+  if starts_with_entry(short, vocabulary.note_openers) { clues.push(:note) }
+  if first.key.starts_with("isbn") { clues.push(:isbn) }
+  clues
+}
