@@ -1,0 +1,151 @@
+// Gives points for each thing that can be done at a mark: keeping it among the words, or cutting
+// there to start a field. A division's score is the sum over its marks, plus the `closing` of its
+// last field.
+import ./cards { Card, Kind, Mark, Spacing }
+import ./clues { Clue }
+import ./order { Slot }
+import ./words { Word }
+
+pub type Choice = keep | cut(Slot)
+
+// The field that the words after a mark are in, if those before it are in `from`.
+pub fn Choice.slot_after(self, from: Slot) -> Slot {
+  match self {
+    :keep => from
+    :cut(to) => to
+  }
+}
+
+// What it costs to go against the way that a mark was typed.
+data Costs { cut: Int = 0, keep: Int = 0 }
+
+table typed_costs(kind: Kind, spacing: Spacing) -> Costs {
+  :period_dash      | _        => Costs { keep: 12 }
+  :dash             | :both    => Costs { keep: 6 }
+  :dash             | _        => Costs { cut: 2 }
+  :hyphen           | :neither => Costs { cut: 8 }
+  :hyphen           | _        => Costs { cut: 4 }
+  :period           | _        => Costs { cut: 5 }
+  :abbreviation     | _        => Costs { cut: 6 }
+  :comma            | _        => Costs {}
+  _                 | :both    => Costs { keep: 8 }
+  _                 | :before  => Costs { keep: 4 }
+  :colon            | :after   => Costs {}
+  :colon            | :neither => Costs { keep: 3 }
+  :slash or :equals | :after   => Costs { keep: 3 }
+  _                 | _        => Costs { cut: 2 }
+}
+
+// The points for starting a field, before any clues are counted.
+fn base(slot: Slot) -> Int {
+  if slot.is_remainder() { return -7 }
+  match slot {
+    :title => -2
+    :place | :publisher => -3
+    :edition | :date | :physical | :series | :note | :isbn => -10
+    else => 0
+  }
+}
+
+table evidence(slot: Slot, clue: Clue) -> Int {
+  :subtitle                            | :lowercase or :article => 3
+  :contributor or :edition_contributor | :role                  => 7
+  :contributor or :edition_contributor | :full_name             => 5
+  :contributor or :edition_contributor | :single_name           => 2
+  :contributor or :edition_contributor | :lowercase             => -2
+  :edition                             | :edition               => 19
+  :edition                             | :possible_edition      => 13
+  :place                               | :place                 => 8
+  :publisher                           | :publisher             => 5
+  :place or :publisher                 | :lowercase             => -3
+  :date                                | :year                  => 16
+  :physical                            | :extent                => 19
+  :series                              | :parenthesis           => 19
+  :note                                | :note                  => 19
+  :isbn                                | :isbn                  => 20
+  _                                    | _                      => 0
+}
+
+// Whether a field has such marks of its own, as in "300 p. : ill. ; 24 cm."
+pub table is_usual_in(slot: Slot, kind: Kind) -> Bool {
+  :physical or :series or :note or :isbn | :colon or :semicolon or :equals => true
+  :series                                | :slash                          => true
+  :note                                  | :dash                           => true
+  _                                      | _                               => false
+}
+
+// The points for ending an area with this field. Publication details should end with a date.
+pub fn closing(slot: Slot) -> Int {
+  if slot is :place | :publisher { -5 } else { 0 }
+}
+
+// All that scoring needs to know about one mark.
+pub type Junction { kind: Kind, costs: Costs, clues: List<Clue>, is_in_aside: Bool }
+
+fn is_short_code(word: Word) -> Bool { word.shape is :capitalized | :number and word.key.size <= 3 }
+
+// Whether the mark is inside something like "3:10", "1984/85" or "TCP/IP".
+fn is_in_code(card: Card, mark: Mark) -> Bool {
+  if mark.spacing is not :neither or mark.kind is not :colon | :slash | :equals { return false }
+  previous = card.words[mark.next_word - 1]
+  next = card.words[mark.next_word]
+  is_initial = next.is_single_letter() and card.chars.get(next.end) == '.'
+  is_capitals = not card.chars[previous.start..next.end].any(char => char is 'a'..='z')
+  (previous.shape is :number and next.shape is :number)
+    or (is_short_code(previous) and is_short_code(next) and is_capitals and not is_initial)
+}
+
+fn costs_of(card: Card, mark: Mark, has_spaced_colon: Bool) -> Costs {
+  if mark.is_in_aside or is_in_code(card, mark) { return Costs { cut: 10 } }
+
+  // A typist who spaced one colon would probably have spaced this one, if it were a separator.
+  if has_spaced_colon and mark.kind is :colon and mark.spacing is :after { return Costs { cut: 3 } }
+  typed_costs(mark.kind, mark.spacing)
+}
+
+pub fn junctions(card: Card) -> List<Junction> {
+  has_spaced_colon = card.marks.any(mark => mark.kind is :colon and mark.spacing is :both)
+  List.filled_by(card.marks.size, at => {
+    mark = card.marks[at]
+    costs = costs_of(card, mark, has_spaced_colon)
+    Junction { kind: mark.kind, costs, clues: clues.after(card, at), is_in_aside: mark.is_in_aside }
+  })
+}
+
+fn Junction.keep_points(self, slot: Slot) -> Int {
+  if @is_in_aside or is_usual_in(slot, @kind) { return 0 }
+
+  // A place or a publisher's name seldom has these in it, however they're spaced.
+  is_misfit = slot is :place | :publisher
+    and (@kind is :colon | :semicolon or (@kind is :comma and @clues.has(:year)))
+  -@costs.keep - if is_misfit { 5 } else { 0 }
+}
+
+// Once the book has been described, anything after a dash is a note, unless it looks like an area
+// that's out of order.
+fn Junction.is_free_note(self, from: Slot) -> Bool {
+  from.area is :physical | :series | :notes
+    and order.is_dash(@kind)
+    and not @clues.any(clue => clue is :edition | :place | :publisher | :extent | :note | :isbn)
+}
+
+// The points that a field gets for what comes before it.
+fn Junction.sequence_points(self, from: Slot, to: Slot) -> Int {
+  if to.area != from.area or to.is_remainder() {
+    return closing(from) + if to is :note and @is_free_note(from) { 7 } else { 0 }
+  }
+
+  match to {
+    :publisher if @kind is :colon => 7
+    :place => 3
+    :note if @is_free_note(from) => 7
+    else => 0
+  }
+}
+
+// Returns none if the order of fields doesn't allow the choice. Keeping a mark is always allowed.
+pub fn Junction.points(self, from: Slot, choice: Choice) -> Int? {
+  :cut(to) = choice else return @keep_points(from)
+  if not order.can_follow(from, @kind, to) { return none }
+  base(to) + @clues.sum(clue => evidence(to, clue)) + @sequence_points(from, to) - @costs.cut
+}
