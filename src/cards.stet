@@ -84,9 +84,11 @@ fn dash_sign(previous: Word, gap: [Char], start: Size) -> Sign? {
       return Sign { kind: :period_dash, start: period, end }
     }
 
-    // "J.-P. Sartre" and "Well ... — no" are ordinary writing.
-    is_ordinary = period > 0 or (is_short and gap.size == 2)
-    return Sign { kind: if is_ordinary { :dash } else { :period_dash }, start, end }
+    // "Well ... — no", "St.-Exupéry" and "J.-P. Sartre" are ordinary writing.
+    is_ellipsis = period > 0
+    may_be_name = is_short and gap.size == 2 and previous.shape is :capitalized
+    if may_be_name and previous.is_single_letter() { return Sign { kind: :hyphen, start, end } }
+    return Sign { kind: if is_ellipsis or may_be_name { :dash } else { :period_dash }, start, end }
   }
 
   is_spaced = spaces_start < start and gap.get(end) == ' '

@@ -24,7 +24,8 @@ test "a dash can be typed in many ways" {
 
 test "a short dash that touches a word is a hyphen" {
   expect marked("Slaughterhouse-five 1914–1918") == "Slaughterhouse<hyphen>five 1914<hyphen>1918"
-  expect marked("J.-P") == "J.<dash>P"
+  expect marked("J.-P") == "J.<hyphen>P"
+  expect marked("St.-Exupéry 30 p.-Index") == "St.<dash>Exupéry 30 p.<period_dash>Index"
 }
 
 test "a period stays with an abbreviation or an ellipsis" {

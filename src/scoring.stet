@@ -95,8 +95,14 @@ fn is_in_code(card: Card, mark: Mark) -> Bool {
     or (is_short_code(previous) and is_short_code(next) and is_capitals and not is_initial)
 }
 
+fn is_between_initials(card: Card, mark: Mark) -> Bool {
+  mark.kind is :abbreviation
+    and card.words[mark.next_word - 1].is_single_letter()
+    and card.words[mark.next_word].is_single_letter()
+}
+
 fn costs_of(card: Card, mark: Mark, has_spaced_colon: Bool) -> Costs {
-  if mark.is_in_aside or is_in_code(card, mark) { return Costs { cut: 10 } }
+  if mark.is_in_aside or is_in_code(card, mark) or is_between_initials(card, mark) { return Costs { cut: 10 } }
 
   // A typist who spaced one colon would probably have spaced this one, if it were a separator.
   if has_spaced_colon and mark.kind is :colon and mark.spacing is :after { return Costs { cut: 3 } }
@@ -136,7 +142,7 @@ fn Junction.sequence_points(self, from: Slot, to: Slot) -> Int {
   }
 
   match to {
-    :publisher if @kind is :colon => 7
+    :publisher if @kind is :colon => if from is :place { 7 } else { 3 }
     :place => 3
     :note if @is_free_note(from) => 7
     else => 0

@@ -1,0 +1,109 @@
+fn shown(division: Division) -> Text {
+  division.fields.map(field => "{field.slot.label}: {field.text()}").join(" | ")
+}
+
+fn divisions(text: Str) -> List<Text> { read(text, 16).divisions.map(shown) }
+
+// Cards with every mark spaced, and the one division that each should get.
+const tidy_cards: List<(Text, Text)> = [
+  (
+    "Moby Dick : or, The whale / Herman Melville. — 2nd ed. — New York : Harper, 1851.",
+    "title: Moby Dick | subtitle: or, The whale | contributor: Herman Melville | edition: 2nd ed."
+      + " | place: New York | publisher: Harper | date: 1851",
+  ),
+  (
+    "Either/or : a fragment of life / Søren Kierkegaard ; translated by Alastair Hannay. — London"
+      + " ; New York : Penguin Books, 1992. — xii, 633 p. : ill. ; 20 cm. — (Penguin classics ; 12)."
+      + " — Includes index. — ISBN 0-14-044577-3.",
+    "title: Either/or | subtitle: a fragment of life | contributor: Søren Kierkegaard"
+      + " | contributor: translated by Alastair Hannay | place: London | place: New York"
+      + " | publisher: Penguin Books | date: 1992 | physical: xii, 633 p. : ill. ; 20 cm."
+      + " | series: (Penguin classics ; 12) | note: Includes index | isbn: ISBN 0-14-044577-3",
+  ),
+  (
+    "TCP/IP illustrated / W. Richard Stevens. — Reading, Mass. : Addison-Wesley, c1994.",
+    "title: TCP/IP illustrated | contributor: W. Richard Stevens | place: Reading, Mass."
+      + " | publisher: Addison-Wesley | date: c1994",
+  ),
+  (
+    "3:10 to Yuma / Elmore Leonard. — Smallville : Little, Brown, 1987, c1953.",
+    "title: 3:10 to Yuma | contributor: Elmore Leonard | place: Smallville"
+      + " | publisher: Little, Brown | date: 1987, c1953",
+  ),
+  (
+    "Paris, 1919-1939 : a history / J.-P. Martin, Jr. — Winston-Salem, N.C. : Blair, 1970.",
+    "title: Paris, 1919-1939 | subtitle: a history | contributor: J.-P. Martin, Jr."
+      + " | place: Winston-Salem, N.C. | publisher: Blair | date: 1970",
+  ),
+  (
+    "The elements of style / by William Strunk. — 3rd ed. / revised by E.B. White. — New York :"
+      + " Macmillan ; London : Collier, 1979.",
+    "title: The elements of style | contributor: by William Strunk | edition: 3rd ed."
+      + " | edition contributor: revised by E.B. White | place: New York | publisher: Macmillan"
+      + " | place: London | publisher: Collier | date: 1979",
+  ),
+  (
+    "[Sermons] / [by] John Smith ... [et al.]. — [S.l. : s.n.], [19--?]. — 3 v. — Spine damaged.",
+    "title: [Sermons] | contributor: [by] John Smith ... [et al.] | place: [S.l.]"
+      + " | publisher: [s.n.] | date: [19--?] | physical: 3 v. | note: Spine damaged",
+  ),
+  (
+    "Dr. Jekyll and Mr. Hyde / R.L. Stevenson. — Oxford University Press, 1987.",
+    "title: Dr. Jekyll and Mr. Hyde | contributor: R.L. Stevenson"
+      + " | publisher: Oxford University Press | date: 1987",
+  ),
+  (
+    "Война и мир / Лев Толстой. — Москва : Наука, 1983.",
+    "title: Война и мир | contributor: Лев Толстой | place: Москва | publisher: Наука | date: 1983",
+  ),
+]
+
+test "a tidy card has one clear division" {
+  (card, expected) = tidy_cards[each(0..tidy_cards.size)]
+  expect divisions(card) == [expected]
+}
+
+test "so does the same card with its spaces dropped" {
+  (card, expected) = tidy_cards[each(0..tidy_cards.size)]
+  sloppy = card
+    .replace(" : ", each(":", " :"))
+    .replace(" / ", each("/", "/ ", " /"))
+    .replace(" ; ", ";")
+    .replace(" — ", each("—", "--", "-", " -"))
+
+  // The marks inside a field stay as they were typed.
+  expect divisions(sloppy)[0].replace(" ", "") == expected.replace(" ", "")
+}
+
+test "clues can make up for a missing dash, and for commas in place of a colon" {
+  expected = "title: Emma | contributor: Jane Austen | edition: Rev. ed. | place: London"
+    + " | publisher: Penguin | date: 1996 | physical: 474 p."
+  expect divisions("Emma / Jane Austen. Rev. ed. London : Penguin, 1996. 474 p.") == [expected]
+  expect divisions("Emma/Jane Austen.-Rev. ed.-London,Penguin,1996.-474 p.")[0] == expected
+}
+
+test "a dash in a title stays there if the title's area isn't over" {
+  expect divisions("Berlin — 1945 / A. Beevor. — London : Viking, 2002.")[0]
+    == "title: Berlin — 1945 | contributor: A. Beevor | place: London | publisher: Viking | date: 2002"
+}
+
+expect divisions("Hamlet ; Macbeth = Two plays")
+  == ["title: Hamlet | title: Macbeth | parallel title: Two plays"]
+
+test "what fits no field goes to the remainder" {
+  expect divisions("Emma. — Gift of Mrs. Elton. — London : Dent, 1906.") == [
+    "title: Emma | remainder: Gift of Mrs. Elton | place: London | publisher: Dent | date: 1906",
+  ]
+  expect divisions("Emma. — London : Dent, 1906. — 30 p. — 2nd ed.")[0]
+    .ends_with("remainder: 2nd ed.")
+  expect divisions("-----") == ["remainder: -----"]
+}
+
+test "both sides of a tie are kept, even at the lowest limit" {
+  reading = read("Victor/Victoria", 2)
+  expect reading.divisions.map(shown)
+    == ["title: Victor/Victoria", "title: Victor | contributor: Victoria"]
+  expect not reading.has_more
+  expect read("Dune: Messiah: Part Two", 3).has_more
+  expect not read("Dune: Messiah: Part Two", 4).has_more
+}
