@@ -1,8 +1,8 @@
-// Reads one card: finds its best division, and any that come close.
+// Reads one card: finds its best division, any that come close, and any reasons to doubt it.
 import ./cards { Card }
 import ./fields { Field }
 import ./order { Slot }
-import ./scoring
+import ./scoring { Choice, Junction }
 import ./search
 
 pub data Division { score: Int, fields: List<Field> }
@@ -13,22 +13,73 @@ const close_margin = 2
 // There's always room for both sides of a tie.
 pub type Limit = u32 where it >= 2
 
+// The reasons for a person to look at a card.
+pub table Doubt  | message: Str {
+  tie            | "the best divisions score equally"
+  close_call     | "another division scores nearly as well"
+  remainder      | "some words fit no field"
+  kept_separator | "a mark that looks like a separator was left in a field"
+  stray_bracket  | "a square bracket has no partner"
+  no_publisher   | "no publisher was found"
+  no_date        | "no date was found"
+}
+
 pub data Reading {
   divisions: List<Division>,  // These are best first, and the first is the card's record.
   has_more: Bool,             // Whether the limit left out others that are close.
+  doubts: List<Doubt>,
 }
 
 fn first_slot(card: Card) -> Slot {
   if card.words.is_empty() { :after_title } else { :title }
 }
 
+fn keeps_a_separator(junctions: [Junction], first: Slot, choices: [Choice]) -> Bool {
+  var slot = first
+  for at, junction in junctions {
+    if choices[at] is :keep and junction.keep_points(slot) < 0 { return true }
+    slot = choices[at].slot_after(slot)
+  }
+
+  false
+}
+
+fn has_stray_bracket(card: Card) -> Bool {
+  for at, char in card.chars {
+    if char is '[' | ']' and card.guess_depths[at] == card.guess_depths[at + 1] { return true }
+  }
+
+  false
+}
+
+fn doubts_about(
+  divisions: [Division],
+  is_separator_kept: Bool,
+  is_bracket_stray: Bool,
+) -> List<Doubt> {
+  best = divisions[0]
+  rival = divisions.get(1)
+  Doubt.all.filter(doubt => match doubt {
+    :tie => rival is some(other) and other.score == best.score
+    :close_call => rival is some(other) and other.score < best.score
+    :remainder => best.fields.any(field => field.slot.is_remainder())
+    :kept_separator => is_separator_kept
+    :stray_bracket => is_bracket_stray
+    :no_publisher => not best.fields.any(field => field.slot is :publisher)
+    :no_date => not best.fields.any(field => field.slot is :date)
+  })
+}
+
 pub fn read(text: Str, limit: Limit) -> Reading {
   card = Card(text)
   first = first_slot(card)
-  paths = search.best_paths(scoring.junctions(card), first, close_margin, Int(limit) + 1)
+  junctions = scoring.junctions(card)
+  paths = search.best_paths(junctions, first, close_margin, Int(limit) + 1)
   divisions = paths.first_items(limit).map(path => {
     Division { score: path.score, fields: fields.cut(card, first, path.choices) }
   })
 
-  Reading { divisions, has_more: paths.size > limit }
+  is_separator_kept = keeps_a_separator(junctions, first, paths[0].choices)
+  doubts = doubts_about(divisions, is_separator_kept, has_stray_bracket(card))
+  Reading { divisions, has_more: paths.size > limit, doubts }
 }

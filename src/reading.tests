@@ -4,6 +4,8 @@ fn shown(division: Division) -> Text {
 
 fn divisions(text: Str) -> List<Text> { read(text, 16).divisions.map(shown) }
 
+fn doubts(text: Str) -> List<Doubt> { read(text, 2).doubts }
+
 // Cards with every mark spaced, and the one division that each should get.
 const tidy_cards: List<(Text, Text)> = [
   (
@@ -61,6 +63,7 @@ const tidy_cards: List<(Text, Text)> = [
 test "a tidy card has one clear division" {
   (card, expected) = tidy_cards[each(0..tidy_cards.size)]
   expect divisions(card) == [expected]
+  expect doubts(card).is_empty()
 }
 
 test "so does the same card with its spaces dropped" {
@@ -106,4 +109,21 @@ test "both sides of a tie are kept, even at the lowest limit" {
   expect not reading.has_more
   expect read("Dune: Messiah: Part Two", 3).has_more
   expect not read("Dune: Messiah: Part Two", 4).has_more
+}
+
+test "each reason for doubt" {
+  published = ". — London : Dent, 1906."
+  expect doubts("Victor/Victoria{published}") == [:tie]
+  expect doubts("The Nixon/Kennedy debates{published}") == [:close_call]
+  expect doubts("Emma{published} — Gift of Mrs. Elton") == [:remainder]
+  expect doubts("Emma / Jane Austen : a novel{published}") == [:close_call, :kept_separator]
+  expect doubts(each("[Emma", "Emma]", "]Emma[") + published) == [:stray_bracket]
+  expect doubts("Emma. — London, 1906.") == [:no_publisher]
+  expect doubts("Emma. — London : Dent.") == [:no_date]
+}
+
+test "two cards with no blank line between them are doubtful" {
+  first = tidy_cards[each(0..tidy_cards.size)].0
+  second = tidy_cards[each(0..tidy_cards.size)].0
+  expect not doubts("{first} {second}").is_empty()
 }

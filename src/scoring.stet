@@ -42,7 +42,6 @@ fn base(slot: Slot) -> Int {
   match slot {
     :title => -2
     :place | :publisher => -3
-    :edition | :date | :physical | :series | :note | :isbn => -10
     else => 0
   }
 }
@@ -53,21 +52,21 @@ table evidence(slot: Slot, clue: Clue) -> Int {
   :contributor or :edition_contributor | :full_name             => 5
   :contributor or :edition_contributor | :single_name           => 2
   :contributor or :edition_contributor | :lowercase             => -2
-  :edition                             | :edition               => 19
-  :edition                             | :possible_edition      => 13
+  :edition                             | :edition               => 9
+  :edition                             | :possible_edition      => 3
   :place                               | :place                 => 8
   :publisher                           | :publisher             => 5
   :place or :publisher                 | :lowercase             => -3
-  :date                                | :year                  => 16
-  :physical                            | :extent                => 19
-  :series                              | :parenthesis           => 19
-  :note                                | :note                  => 19
-  :isbn                                | :isbn                  => 20
+  :date                                | :year                  => 6
+  :physical                            | :extent                => 9
+  :series                              | :parenthesis           => 9
+  :note                                | :note                  => 9
+  :isbn                                | :isbn                  => 10
   _                                    | _                      => 0
 }
 
 // Whether a field has such marks of its own, as in "300 p. : ill. ; 24 cm."
-pub table is_usual_in(slot: Slot, kind: Kind) -> Bool {
+table is_usual_in(slot: Slot, kind: Kind) -> Bool {
   :physical or :series or :note or :isbn | :colon or :semicolon or :equals => true
   :series                                | :slash                          => true
   :note                                  | :dash                           => true
@@ -118,7 +117,8 @@ pub fn junctions(card: Card) -> List<Junction> {
   })
 }
 
-fn Junction.keep_points(self, slot: Slot) -> Int {
+// These are never above 0, and are below it if the mark looks like a separator.
+pub fn Junction.keep_points(self, slot: Slot) -> Int {
   if @is_in_aside or is_usual_in(slot, @kind) { return 0 }
 
   // A place or a publisher's name seldom has these in it, however they're spaced.
@@ -136,22 +136,28 @@ fn Junction.is_free_note(self, from: Slot) -> Bool {
 }
 
 // The points that a field gets for what comes before it.
-fn Junction.sequence_points(self, from: Slot, to: Slot) -> Int {
-  if to.area != from.area or to.is_remainder() {
-    return closing(from) + if to is :note and @is_free_note(from) { 7 } else { 0 }
-  }
-
+fn sequence_points(from: Slot, kind: Kind, to: Slot) -> Int {
+  if to.area != from.area or to.is_remainder() { return closing(from) }
   match to {
-    :publisher if @kind is :colon => if from is :place { 7 } else { 3 }
+    :publisher if kind is :colon => if from is :place { 7 } else { 3 }
     :place => 3
-    :note if @is_free_note(from) => 7
     else => 0
   }
 }
 
-// Returns none if the order of fields doesn't allow the choice. Keeping a mark is always allowed.
+// Any words can be a title or a name, but these fields have a look of their own.
+fn needs_clue(slot: Slot) -> Bool { slot is :edition | :date | :physical | :series | :note | :isbn }
+
+// The points for how much the words after the mark look like this field, or none if they can't be.
+fn Junction.likeness(self, from: Slot, to: Slot) -> Int? {
+  if to is :note and @is_free_note(from) { return -3 }
+  clue_points = @clues.sum(clue => evidence(to, clue))
+  if needs_clue(to) and clue_points <= 0 { none } else { base(to) + clue_points }
+}
+
+// Returns none if the choice isn't allowed. Keeping a mark always is.
 pub fn Junction.points(self, from: Slot, choice: Choice) -> Int? {
   :cut(to) = choice else return @keep_points(from)
   if not order.can_follow(from, @kind, to) { return none }
-  base(to) + @clues.sum(clue => evidence(to, clue)) + @sequence_points(from, to) - @costs.cut
+  (try @likeness(from, to)) + sequence_points(from, @kind, to) - @costs.cut
 }

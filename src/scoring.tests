@@ -21,7 +21,7 @@ test "without spaces, it takes a clue" {
   expect lead("Hamlet/Shakespeare", :title, :contributor) == 0
   expect lead("3:10 to Yuma", :title, :subtitle) < 0
   expect lead("Penguin,1990", :publisher, :date) > 0
-  expect lead("Little, Brown", :publisher, :date) < 0
+  expect junctions(Card("Little, Brown"))[0].points(:publisher, :cut(:date)) is none
 }
 
 test "an ordinary colon counts for less if the typist spaced another" {
