@@ -1,7 +1,7 @@
 # Notes
 
 ## Open questions about the spec
-- **How many tied divisions should be shown?** The spec speaks of two. But each further toss-up on a card doubles the number, so they can't always all be printed. The list shows up to 16, and says so if there are more. `--ties` raises that, and it's never under 2.
+- **How many tied divisions should be shown?** The spec speaks of two. But each further toss-up on a card doubles the number, so they can't always all be printed. The list shows up to 16, and says so if there are more. `--divisions` raises that, and it's never under 2.
 - **What about a guess that covers several fields,** as in `[London : Penguin], 1987`? Each field gets brackets of its own: `[London]` and `[Penguin]`. This is the only case in which a field has a character that wasn't typed there.
 - **What about the areas that the spec doesn't name?** Its conventions are ISBD's, so the rest follow ISBD too: parallel titles, physical details, series, notes and ISBNs have labels. An author's heading above the description isn't recognized, and is read as part of the title.
 

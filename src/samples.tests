@@ -1,20 +1,20 @@
 // The pieces that generated cards are made of.
 
 pub table Phrase | text: Str {
-  title       | "Emma"
-  lowercase   | "a novel"
-  name        | "Jane Austen"
-  role        | "by Émile"
-  edition     | "2nd ed."
-  place       | "London"
-  publisher   | "Acme Press"
-  year        | "1990"
-  extent      | "30 p."
-  series      | "(Classics)"
-  note        | "Includes index"
-  opening     | "[Paris"
-  closing     | "1987?]"
-  guess       | "[s.n.]"
+  title          | "Emma"
+  lowercase      | "a novel"
+  name           | "Jane Austen"
+  role           | "by Émile"
+  edition        | "2nd ed."
+  place          | "London"
+  publisher      | "Acme Press"
+  year           | "1990"
+  extent         | "30 p."
+  series         | "(Classics)"
+  note           | "Includes index"
+  opening        | "[Paris"
+  closing        | "1987?]"
+  guess          | "[s.n.]"
 }
 
 pub table Joint | text: Str {

@@ -101,7 +101,9 @@ fn is_between_initials(card: Card, mark: Mark) -> Bool {
 }
 
 fn costs_of(card: Card, mark: Mark, has_spaced_colon: Bool) -> Costs {
-  if mark.is_in_aside or is_in_code(card, mark) or is_between_initials(card, mark) { return Costs { cut: 10 } }
+  if mark.is_in_aside or is_in_code(card, mark) or is_between_initials(card, mark) {
+    return Costs { cut: 10 }
+  }
 
   // A typist who spaced one colon would probably have spaced this one, if it were a separator.
   if has_spaced_colon and mark.kind is :colon and mark.spacing is :after { return Costs { cut: 3 } }
@@ -146,7 +148,9 @@ fn sequence_points(from: Slot, kind: Kind, to: Slot) -> Int {
 }
 
 // Any words can be a title or a name, but these fields have a look of their own.
-fn needs_clue(slot: Slot) -> Bool { slot is :edition | :date | :physical | :series | :note | :isbn }
+fn needs_clue(slot: Slot) -> Bool {
+  slot is :edition | :date | :physical | :series | :note | :isbn
+}
 
 // The points for how much the words after the mark look like this field, or none if they can't be.
 fn Junction.likeness(self, from: Slot, to: Slot) -> Int? {
