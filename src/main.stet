@@ -1,4 +1,4 @@
-// cardreader [FILE...]
+// cardreader [FILE...] [--review FILE]
 //
 // Nothing is written until every file has been read, so a bad file can't leave half a catalog.
 import cli
@@ -11,10 +11,13 @@ import ./reading
 // Divides typed catalog cards into labeled fields, and lists the doubtful ones.
 data Options {
   files: List<cli.File>,          // cards, with blank lines between them (default: standard input)
+  review: cli.File?,              // save the doubtful cards here, instead of printing them
   divisions: reading.Limit = 16,  // show up to N divisions of a doubtful card
 }
 
-Options is cli.Cli { files as "FILE", divisions as "--divisions N" }
+Options is cli.Cli {
+  files as "FILE", review as "--review FILE", divisions as "--divisions N"
+}
 
 data Failure { exit_code: u8, message: Text }
 
@@ -31,19 +34,41 @@ fn add_input(edit cards: Batch, name: Str, path: Path?) {
   }
 }
 
-fn write(cards: Batch) {
+// The list is saved first, so that it's whole even if the records go to a reader that stops early.
+fn write(cards: Batch, review: Path?) {
+  if review is not none { io.save_or_print(review, add => add(cards.review_list())) }
   io.with_stdout(add => {
     add(cards.records)
-    add(cards.review_list())
+    if review is none { add(cards.review_list()) }
   })
 }
 
+fn is_an_input(review: Path, files: [cli.File]) -> Bool {
+  if files.is_empty() { return io.is_same_file(review, "/dev/stdin") }
+  for file in files {
+    if io.is_same_file(review, file.path()) { return true }
+  }
+
+  false
+}
+
 fn run(options: Options) {
+  review = options.review?.path()
+  if review is some(path) {
+    is_clash = is_an_input(path, options.files) catch e {
+      fail Failure { exit_code: bad_input, message: "{e}" }
+    }
+
+    if is_clash {
+      fail Failure { exit_code: bad_input, message: "--review names one of the inputs" }
+    }
+  }
+
   var cards = Batch(options.divisions)
   if options.files.is_empty() { add_input(edit cards, "stdin", none) }
   for file in options.files { add_input(edit cards, file.text(), file.path()) }
 
-  write(cards) catch e {
+  write(cards, review) catch e {
     fail Failure { exit_code: lost_output, message: "the output is incomplete: {e}" }
   }
 }

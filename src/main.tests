@@ -1,5 +1,7 @@
 // These tests run the real main on a simulated machine.
-import server/scenarios { CommandResult, run_command, start_command, write_file }
+import server/scenarios {
+  CommandResult, check_all_or_nothing, read_file, run_command, start_command, write_file,
+}
 
 const emma = "Emma/Jane Austen.--\n[London:Dent],1906.\n"
 const victor = "\n\nVictor/Victoria. — London : Dent, 1982.\n"
@@ -50,6 +52,31 @@ test "prints the records, and then the doubtful cards" with scenarios {
     expect run_command("a b") == CommandResult { stdout: records + review_list }
     expect run_command("", input: emma).stdout.starts_with("stdin:1\n  title: Emma\n")
     expect run_command("", input: "") == CommandResult { stdout: "Doubtful cards: 0 of 0\n" }
+  })
+}
+
+test "--review saves the doubtful cards" with scenarios {
+  with_tool(() => {
+    expect run_command("a b --review list") == CommandResult { stdout: records }
+    expect read_file("list") == review_list
+    expect run_command("a x --review list").exit_code == 2
+    expect read_file("list") == review_list
+    expect run_command("a --review nowhere/list").exit_code == 3
+  })
+}
+
+test "--review never replaces an input" with scenarios {
+  with_tool(() => {
+    expect run_command("a b --review ./b")
+      == CommandResult { exit_code: 2, stderr: "cardreader: --review names one of the inputs\n" }
+    expect read_file("b") == victor
+  })
+}
+
+test "whatever fails, the saved list is the old one or the new one" with scenarios {
+  with_tool(() => {
+    write_file("list", "old")
+    check_all_or_nothing("a b --review list")
   })
 }
 

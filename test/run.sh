@@ -33,6 +33,20 @@ END
 expect_exit 0 "$PROGRAM" in
 diff expected out
 
+# The cards are safe from --review, even through a link or standard input.
+cp in original
+ln -s in link
+expect_exit 2 "$PROGRAM" in --review link
+expect_text err 'one of the inputs'
+expect_exit 2 "$PROGRAM" --review in < in
+expect_text err 'one of the inputs'
+cmp in original
+
+echo old > list
+cat in | expect_exit 0 "$PROGRAM" --review list
+expect_text list 'Doubtful cards: 0 of 1'
+expect_exit 0 "$PROGRAM" --review list < in
+
 expect_exit 2 "$PROGRAM" missing
 expect_text err 'no such file or folder'
 
