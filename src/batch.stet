@@ -1,9 +1,13 @@
 // Reads the cards of one file after another, and gathers what there is to write about them.
+import ./json_report
 import ./paragraphs
 import ./reading { Limit }
 import ./report { Entry }
 
+pub type Format = text | json
+
 pub type Batch {
+  format: Format,
   limit: Limit,
   pub readonly records: Text = "",
   reviews: Text = "",
@@ -11,20 +15,37 @@ pub type Batch {
   doubtful_count: Int = 0,
 }
 
-pub fn Batch.new(limit: Limit) -> Batch { Batch { limit } }
+pub fn Batch.new(format: Format, limit: Limit) -> Batch { Batch { format, limit } }
+
+fn Format.record(self, entry: Entry) -> Text {
+  match self {
+    :text => report.record(entry)
+    :json => json_report.record(entry)
+  }
+}
+
+fn Format.review(self, entry: Entry) -> Text {
+  match self {
+    :text => report.review(entry)
+    :json => json_report.review(entry)
+  }
+}
 
 pub fn Batch.add_file(edit self, name: Str, contents: [u8]) {
   for card in paragraphs.split(contents) {
     entry = Entry { file: name, card, reading: reading.read(card.text, @limit) }
     @card_count += 1
-    @records.add(report.record(entry))
-    if not entry.reading.doubts.is_empty() {
+    @records.add(@format.record(entry))
+    if entry.reading.is_doubtful() {
       @doubtful_count += 1
-      @reviews.add(report.review(entry))
+      @reviews.add(@format.review(entry))
     }
   }
 }
 
 pub fn Batch.review_list(self) -> Text {
-  report.review_heading(@doubtful_count, @card_count) + @reviews
+  match @format {
+    :text => report.review_heading(@doubtful_count, @card_count) + @reviews
+    :json => @reviews
+  }
 }

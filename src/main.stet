@@ -1,4 +1,4 @@
-// cardreader [FILE...] [--review FILE]
+// cardreader [FILE...] [--review FILE] [--json] [--divisions N]
 //
 // Nothing is written until every file has been read, so a bad file can't leave half a catalog.
 import cli
@@ -12,6 +12,7 @@ import ./reading
 data Options {
   files: List<cli.File>,          // cards, with blank lines between them (default: standard input)
   review: cli.File?,              // save the doubtful cards here, instead of printing them
+  json: Bool,                     // write a JSON object on each line
   divisions: reading.Limit = 16,  // show up to N divisions of a doubtful card
 }
 
@@ -64,7 +65,7 @@ fn run(options: Options) {
     }
   }
 
-  var cards = Batch(options.divisions)
+  var cards = Batch(if options.json { :json } else { :text }, options.divisions)
   if options.files.is_empty() { add_input(edit cards, "stdin", none) }
   for file in options.files { add_input(edit cards, file.text(), file.path()) }
 

@@ -55,6 +55,26 @@ test "prints the records, and then the doubtful cards" with scenarios {
   })
 }
 
+test "--json writes a line for each record, and one for each doubtful card" with scenarios {
+  with_tool(() => {
+    whole = `[{"label":"title","text":"Face/Off"}]`
+    parted = `[{"label":"title","text":"Face"},{"label":"contributor","text":"Off"}]`
+    record = `{"type":"record","file":"stdin","line":1,"doubtful":true,"fields":` + whole + "}\n"
+    review = `{"type":"review","file":"stdin","line":1,"card":"Face/Off",`
+      + `"doubts":["tie","no_publisher","no_date"],"divisions":[{"score":0,"fields":`
+      + whole
+      + `},{"score":0,"fields":`
+      + parted
+      + `}],"more_divisions":false}`
+      + "\n"
+
+    expect run_command("--json", input: "Face/Off") == CommandResult { stdout: record + review }
+    expect run_command("--json --review list", input: "Face/Off")
+      == CommandResult { stdout: record }
+    expect read_file("list") == review
+  })
+}
+
 test "--review saves the doubtful cards" with scenarios {
   with_tool(() => {
     expect run_command("a b --review list") == CommandResult { stdout: records }
@@ -109,7 +129,7 @@ test "a bad file stops the run before anything is written" with scenarios {
 }
 
 test "any text gives a record for each card" (text: Text) {
-  var cards = Batch(2)
+  var cards = Batch(:text, 2)
   cards.add_file("f", text.bytes)
   expect cards.records.lines().count(line => line.starts_with("f:"))
     == paragraphs.split(text.bytes).size

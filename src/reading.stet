@@ -30,6 +30,8 @@ pub data Reading {
   doubts: List<Doubt>,
 }
 
+pub fn Reading.is_doubtful(self) -> Bool { not @doubts.is_empty() }
+
 fn first_slot(card: Card) -> Slot {
   if card.words.is_empty() { :after_title } else { :title }
 }

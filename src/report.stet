@@ -26,7 +26,7 @@ fn Entry.source(self) -> Text { "{printable(@file)}:{@card.line}" }
 fn field_line(field: Field) -> Text { "{field.slot.label}: {printable(field.text())}\n" }
 
 pub fn record(entry: Entry) -> Text {
-  flag = if entry.reading.doubts.is_empty() { "" } else { " (doubtful)" }
+  flag = if entry.reading.is_doubtful() { " (doubtful)" } else { "" }
   var text = "{entry.source()}{flag}\n"
   for field in entry.reading.divisions[0].fields { text.add("  {field_line(field)}") }
   text + "\n"
