@@ -4,7 +4,7 @@ import server/scenarios {
 }
 
 const emma = "Emma/Jane Austen.--\n[London:Dent],1906.\n"
-const victor = "\n\nVictor/Victoria. — London : Dent, 1982.\n"
+const victor = "\n\nVictor/Victoria. — London:Dent, 1982.\n"
 
 fn with_tool(scene: fn()) {
   scenarios.run(main, autostart: false, files: [("a", emma), ("b", victor)], scene)
@@ -31,8 +31,9 @@ const review_list = """
   Doubtful cards: 1 of 2
 
   b:3
-    card: Victor/Victoria. — London : Dent, 1982.
+    card: Victor/Victoria. — London:Dent, 1982.
     doubt: the best divisions score equally
+    doubt: the title has a slash, and no contributor was found
     division 1, score 15
     * title: Victor/Victoria
       place: London
@@ -61,7 +62,7 @@ test "--json writes a line for each record, and one for each doubtful card" with
     parted = `[{"label":"title","text":"Face"},{"label":"contributor","text":"Off"}]`
     record = `{"type":"record","file":"stdin","line":1,"doubtful":true,"fields":` + whole + "}\n"
     review = `{"type":"review","file":"stdin","line":1,"card":"Face/Off",`
-      + `"doubts":["tie","no_publisher","no_date"],"divisions":[{"score":0,"fields":`
+      + `"doubts":["tie","unused_slash","no_publisher","no_date"],"divisions":[{"score":0,"fields":`
       + whole
       + `},{"score":0,"fields":`
       + parted

@@ -56,6 +56,7 @@ pub fn can_follow(from: Slot, kind: Kind, to: Slot) -> Bool {
   claim if result { Int(from.area) <= Int(to.area) }
 
   if follows_in_area(from, kind, to) { return true }
+  if kind is :comma and to is :edition { return from.area is :title }
   if not can_start_area(kind) { return false }
   if to.is_remainder() { return to.area == from.area }
   if from is :note and to is :note { return is_dash(kind) }  // A note can have several sentences.

@@ -7,6 +7,8 @@ import ./search
 
 pub data Division { score: Int, fields: List<Field> }
 
+fn Division.has(self, slot: Slot) -> Bool { @fields.any(field => field.slot == slot) }
+
 // A division that's within this many points of the best is worth a person's look.
 const close_margin = 2
 
@@ -19,6 +21,7 @@ pub table Doubt  | message: Str {
   close_call     | "another division scores nearly as well"
   remainder      | "some words fit no field"
   kept_separator | "a mark that looks like a separator was left in a field"
+  unused_slash   | "the title has a slash, and no contributor was found"
   stray_bracket  | "a square bracket has no partner"
   no_publisher   | "no publisher was found"
   no_date        | "no date was found"
@@ -66,9 +69,11 @@ fn doubts_about(
     :close_call => rival is some(other) and other.score < best.score
     :remainder => best.fields.any(field => field.slot.is_remainder())
     :kept_separator => is_separator_kept
+    :unused_slash => not best.has(:contributor)
+      and best.fields.any(field => field.slot.area is :title and field.chars.has('/'))
     :stray_bracket => is_bracket_stray
-    :no_publisher => not best.fields.any(field => field.slot is :publisher)
-    :no_date => not best.fields.any(field => field.slot is :date)
+    :no_publisher => not best.has(:publisher)
+    :no_date => not best.has(:date)
   })
 }
 

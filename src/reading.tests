@@ -85,6 +85,11 @@ test "clues can make up for a missing dash, and for commas in place of a colon" 
   expect divisions("Emma/Jane Austen.-Rev. ed.-London,Penguin,1996.-474 p.")[0] == expected
 }
 
+expect divisions("Emma / Jane Austen, 2nd ed.")
+  == ["title: Emma | contributor: Jane Austen | edition: 2nd ed."]
+
+expect divisions("Emma. — 1 v. (unpaged)") == ["title: Emma | physical: 1 v. (unpaged)"]
+
 test "a dash in a title stays there if the title's area isn't over" {
   expect divisions("Berlin — 1945 / A. Beevor. — London : Viking, 2002.")[0]
     == "title: Berlin — 1945 | contributor: A. Beevor | place: London | publisher: Viking | date: 2002"
@@ -113,8 +118,9 @@ test "both sides of a tie are kept, even at the lowest limit" {
 
 test "each reason for doubt" {
   published = ". — London : Dent, 1906."
-  expect doubts("Victor/Victoria{published}") == [:tie]
-  expect doubts("The Nixon/Kennedy debates{published}") == [:close_call]
+  expect doubts("Victor/Victoria.--London:Dent,1906.") == [:tie, :unused_slash]
+  expect doubts("Client/Server Computing{published}") == [:close_call]
+  expect doubts("Ain't I a woman/bell hooks{published}") == [:unused_slash]
   expect doubts("Emma{published} — Gift of Mrs. Elton") == [:remainder]
   expect doubts("Emma / Jane Austen : a novel{published}") == [:close_call, :kept_separator]
   expect doubts(each("[Emma", "Emma]", "]Emma[") + published) == [:stray_bracket]

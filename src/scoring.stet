@@ -60,6 +60,7 @@ table evidence(slot: Slot, clue: Clue) -> Int {
   :date                                | :year                  => 6
   :physical                            | :extent                => 9
   :series                              | :parenthesis           => 9
+  :series                              | :lowercase             => -6
   :note                                | :note                  => 9
   :isbn                                | :isbn                  => 10
   _                                    | _                      => 0
@@ -105,8 +106,12 @@ fn costs_of(card: Card, mark: Mark, has_spaced_colon: Bool) -> Costs {
     return Costs { cut: 10 }
   }
 
-  // A typist who spaced one colon would probably have spaced this one, if it were a separator.
+  // A typist who spaced one colon would probably have spaced these, if they were separators.
   if has_spaced_colon and mark.kind is :colon and mark.spacing is :after { return Costs { cut: 3 } }
+  if has_spaced_colon and mark.kind is :slash and mark.spacing is :neither {
+    return Costs { cut: 3 }
+  }
+
   typed_costs(mark.kind, mark.spacing)
 }
 
@@ -139,6 +144,7 @@ fn Junction.is_free_note(self, from: Slot) -> Bool {
 
 // The points that a field gets for what comes before it.
 fn sequence_points(from: Slot, kind: Kind, to: Slot) -> Int {
+  if to is :edition and kind is :comma { return -4 }
   if to.area != from.area or to.is_remainder() { return closing(from) }
   match to {
     :publisher if kind is :colon => if from is :place { 7 } else { 3 }
