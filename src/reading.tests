@@ -91,6 +91,8 @@ expect divisions("Emma / Jane Austen, 2nd ed.")
 expect divisions("Emma. — 1 v. (unpaged)") == ["title: Emma | physical: 1 v. (unpaged)"]
 
 test "a dash in a title stays there if the title's area isn't over" {
+  expect divisions("Love — and after/Kurt Vonnegut, Jr.-Smallville:Acme,1900")[0]
+    .starts_with("title: Love — and after |")
   expect divisions("Berlin — 1945 / A. Beevor. — London : Viking, 2002.")[0]
     == "title: Berlin — 1945 | contributor: A. Beevor | place: London | publisher: Viking | date: 2002"
 }
@@ -120,6 +122,7 @@ test "each reason for doubt" {
   published = ". — London : Dent, 1906."
   expect doubts("Victor/Victoria.--London:Dent,1906.") == [:tie, :unused_slash]
   expect doubts("Client/Server Computing{published}") == [:close_call]
+  expect doubts("Emma: {each("Roman", "a novel")}{published}") == [:close_call]
   expect doubts("Ain't I a woman/bell hooks{published}") == [:unused_slash]
   expect doubts("Emma{published} — Gift of Mrs. Elton") == [:remainder]
   expect doubts("Emma / Jane Austen : a novel{published}") == [:close_call, :kept_separator]

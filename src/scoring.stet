@@ -48,7 +48,7 @@ fn base(slot: Slot) -> Int {
 
 table evidence(slot: Slot, clue: Clue) -> Int {
   :subtitle                            | :lowercase or :article => 3
-  :contributor or :edition_contributor | :role                  => 7
+  :contributor or :edition_contributor | :role                  => 8
   :contributor or :edition_contributor | :full_name             => 5
   :contributor or :edition_contributor | :single_name           => 2
   :contributor or :edition_contributor | :lowercase             => -2
@@ -72,6 +72,14 @@ table is_usual_in(slot: Slot, kind: Kind) -> Bool {
   :series                                | :slash                          => true
   :note                                  | :dash                           => true
   _                                      | _                               => false
+}
+
+// Whether a field seldom has such a mark in it, however it's spaced.
+table is_odd_in(slot: Slot, kind: Kind, is_before_year: Bool) -> Bool {
+  :place or :publisher | :colon or :semicolon | _    => true
+  :place or :publisher | :comma               | true => true
+  :place               | :slash               | _    => true
+  _                    | _                    | _    => false
 }
 
 // The points for ending an area with this field. Publication details should end with a date.
@@ -107,7 +115,7 @@ fn costs_of(card: Card, mark: Mark, has_spaced_colon: Bool) -> Costs {
   }
 
   // A typist who spaced one colon would probably have spaced these, if they were separators.
-  if has_spaced_colon and mark.kind is :colon and mark.spacing is :after { return Costs { cut: 3 } }
+  if has_spaced_colon and mark.kind is :colon and mark.spacing is :after { return Costs { cut: 2 } }
   if has_spaced_colon and mark.kind is :slash and mark.spacing is :neither {
     return Costs { cut: 3 }
   }
@@ -128,10 +136,7 @@ pub fn junctions(card: Card) -> List<Junction> {
 pub fn Junction.keep_points(self, slot: Slot) -> Int {
   if @is_in_aside or is_usual_in(slot, @kind) { return 0 }
 
-  // A place or a publisher's name seldom has these in it, however they're spaced.
-  is_misfit = slot is :place | :publisher
-    and (@kind is :colon | :semicolon or (@kind is :comma and @clues.has(:year)))
-  -@costs.keep - if is_misfit { 5 } else { 0 }
+  -@costs.keep - if is_odd_in(slot, @kind, @clues.has(:year)) { 5 } else { 0 }
 }
 
 // Once the book has been described, anything after a dash is a note, unless it looks like an area
