@@ -1,4 +1,5 @@
 // Finds the marks on a card that might separate fields. Whether they do is decided elsewhere.
+import ./meaning { has_no_words, is_mid_word }
 import ./nesting
 import ./words { Word, is_dash }
 
@@ -35,6 +36,18 @@ pub type Card {
   pub readonly words: List<Word>,
   pub readonly marks: List<Mark>,  // There's at most one between a word and the next.
   pub readonly end: Size,          // This leaves out the period that closes the description.
+}
+  claim are_between_words(@chars, @marks, @end)
+  claim has_no_words(@chars, @end, @chars.size) and not is_mid_word(@chars, @end)
+
+// Whether the marks are in order, are over by `end`, and neither hold nor break any word.
+spec fn are_between_words(chars: [Char], marks: [Mark], end: Int) -> Bool {
+  (every at in 1..marks.size { marks[at - 1].end <= marks[at].start }) and every mark in marks {
+    mark.end <= end
+      and has_no_words(chars, mark.start, mark.end)
+      and not is_mid_word(chars, mark.start)
+      and not is_mid_word(chars, mark.end)
+  }
 }
 
 // A mark by itself, without the spaces around it.
@@ -112,6 +125,8 @@ fn sign_at(previous: Word, gap: [Char], at: Size) -> Sign? {
 }
 
 fn strongest_sign(previous: Word, gap: [Char]) -> Sign? {
+  claim if result is some(sign) { sign.start <= sign.end <= gap.size }
+
   var strongest: Sign? = none
   for at in 0..gap.size {
     sign = sign_at(previous, gap, at) else continue
@@ -132,6 +147,8 @@ table spacing_of(has_space_before: Bool, has_space_after: Bool) -> Spacing {
 // Widens a sign over the spaces around it. It also takes in the bracket of "[London :] Penguin",
 // which would otherwise be left with no guessed word beside it. `depths` are the gap's own.
 fn widen(sign: Sign, gap: [Char], depths: [Int]) -> (Size, Size) {
+  claim if sign.start <= sign.end <= gap.size { result.0 <= result.1 <= gap.size }
+
   var start = start_of_run(gap, sign.start, is_space), end = end_of_run(gap, sign.end, is_space)
   if start > 0 and depths[start - 1] < depths[start] {
     start = start_of_run(gap, start - 1, is_space)
@@ -142,9 +159,14 @@ fn widen(sign: Sign, gap: [Char], depths: [Int]) -> (Size, Size) {
 }
 
 fn find_marks(chars: [Char], card_words: [Word], guess_depths: [Int]) -> List<Mark> {
+  proved require words.are_apart(chars, card_words)
+  claim are_between_words(chars, result, card_words.last()?.end else 0)
+
   aside_depths = nesting.aside_depths(chars)
   var marks = List<Mark>()
   for next_word in 1..card_words.size {
+    invariant are_between_words(chars, marks, card_words.get(next_word - 1)?.end else 0)
+
     previous = card_words[next_word - 1]
     gap = chars[previous.end..card_words[next_word].start]
     depths = guess_depths[previous.end..card_words[next_word].start + 1]
@@ -173,6 +195,8 @@ fn end_of_description(chars: [Char], card_words: [Word]) -> Size {
 }
 
 pub fn Card.new(text: Str) -> Card {
+  claim result.chars == text.char_list()
+
   chars = text.char_list()
   card_words = words.find(chars)
   guess_depths = nesting.guess_depths(chars)

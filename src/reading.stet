@@ -1,6 +1,7 @@
 // Reads one card: finds its best division, any that come close, and any reasons to doubt it.
 import ./cards { Card }
 import ./fields { Field }
+import ./meaning { words_in }
 import ./order { Slot }
 import ./scoring { Choice, Junction }
 import ./search
@@ -78,6 +79,20 @@ fn doubts_about(
 }
 
 pub fn read(text: Str, limit: Limit) -> Reading {
+  // In every division that's shown, each word is in exactly one field or remainder.
+  claim every division in result.divisions {
+    fields.words_in_all(division.fields) == words_in(text.char_list())
+  }
+
+  // A card with a tie or a remainder is always doubtful.
+  claim if result.divisions is [best, rival, ..] and best.score == rival.score {
+    result.doubts.has(:tie)
+  }
+
+  claim if result.divisions[0].fields.any(field => field.slot.is_remainder()) {
+    result.doubts.has(:remainder)
+  }
+
   card = Card(text)
   first = first_slot(card)
   junctions = scoring.junctions(card)

@@ -1,6 +1,7 @@
 // Finds a card's words: the runs of characters between spaces, brackets and the marks that might
 // separate fields.
 import unicode
+import ./meaning { has_no_words }
 
 pub fn is_dash(char: Char) -> Bool { char is '-' | '‐' | '–' | '—' | '―' }
 
@@ -38,6 +39,8 @@ fn shape_of(bare: Str) -> Shape {
 }
 
 fn Word.new(chars: [Char], start: Size, end: Size) -> Word {
+  claim result.start == start and result.end == end
+
   typed = text_of(chars[start..end])
   bare = unicode.trim_where(typed, is_symbol)
 
@@ -45,9 +48,24 @@ fn Word.new(chars: [Char], start: Size, end: Size) -> Word {
   Word { start, end, key: unicode.nfc(unicode.lower(bare)), shape: shape_of(bare) }
 }
 
+// Whether these words are in order, with only punctuation between them.
+pub spec fn are_apart(chars: [Char], words: [Word]) -> Bool {
+  (every word in words { word.start < word.end <= chars.size }) and every at in 1..words.size {
+    words[at - 1].end < words[at].start and has_no_words(chars, words[at - 1].end, words[at].start)
+  }
+}
+
 pub fn find(chars: [Char]) -> List<Word> {
+  claim are_apart(chars, result)
+  claim if result.last() is some(last) { has_no_words(chars, last.end, chars.size) }
+
   var words = List<Word>(), start = 0
   for at, char in chars {
+    invariant start <= at and are_apart(chars, words)
+    invariant if words.last() is some(last) {
+      last.end < start and has_no_words(chars, last.end, start)
+    }
+
     if not is_punctuation(char) { continue }
     if start < at { words.push(Word(chars, start, at)) }
     start = at + 1

@@ -1,0 +1,54 @@
+// What the claims mean by a card's words. This is written apart from the code, and is never built.
+
+pub spec fn is_word_char(char: Char) -> Bool {
+  char is not ' ' | ':' | '/' | ';' | '=' | ',' | '.' | '[' | ']' | '-' | '‐' | '–' | '—' | '―'
+}
+
+pub spec fn has_no_words(chars: [Char], start: Int, end: Int) -> Bool {
+  0 <= start <= end <= chars.size and every at in start..end { not is_word_char(chars[at]) }
+}
+
+pub spec fn is_mid_word(chars: [Char], at: Int) -> Bool {
+  0 < at < chars.size and is_word_char(chars[at - 1]) and is_word_char(chars[at])
+}
+
+// The longest runs of word characters, in order.
+pub spec fn words_in(chars: [Char]) -> [List<Char>] {
+  claim if chars.size > 0 and is_word_char(chars[chars.size - 1]) { result.size > 0 }
+
+  last = chars.last() else return []
+  before = words_in(chars[..chars.size - 1])
+  if not is_word_char(last) { return before }
+  if not is_mid_word(chars, chars.size - 1) { return before + [[last]] }
+  before[..before.size - 1] + [before[before.size - 1] + [last]]
+}
+
+pub proof fn words_of_join(left: [Char], right: [Char]) {
+  require not is_mid_word(left + right, left.size)
+  claim words_in(left + right) == words_in(left) + words_in(right)
+
+  if right.size > 0 {
+    words_of_join(left, right[..right.size - 1])
+    prove (left + right)[..left.size + right.size - 1] == left + right[..right.size - 1]
+  }
+}
+
+pub proof fn words_of_punctuation(chars: [Char]) {
+  require has_no_words(chars, 0, chars.size)
+  claim words_in(chars).size == 0
+
+  if chars.size > 0 { words_of_punctuation(chars[..chars.size - 1]) }
+}
+
+// Leaving out punctuation from `end` to `next` loses no word, and breaks none.
+pub proof fn words_up_to_next(chars: [Char], start: Int, end: Int, next: Int) {
+  require 0 <= start <= end, has_no_words(chars, end, next)
+  require not is_mid_word(chars, start), not is_mid_word(chars, end)
+  claim words_in(chars[..next]) == words_in(chars[..start]) + words_in(chars[start..end])
+
+  words_of_join(chars[..start], chars[start..end])
+  prove chars[..end] == chars[..start] + chars[start..end]
+  words_of_punctuation(chars[end..next])
+  words_of_join(chars[..end], chars[end..next])
+  prove chars[..next] == chars[..end] + chars[end..next]
+}
