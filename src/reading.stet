@@ -1,7 +1,7 @@
 // Reads one card: finds its best division, any that come close, and any reasons to doubt it.
 import ./cards { Card }
 import ./fields { Field }
-import ./meaning { words_in }
+import ./meaning { brackets_pair_up, words_in }
 import ./order { Slot }
 import ./scoring { Choice, Junction }
 import ./search
@@ -82,6 +82,11 @@ pub fn read(text: Str, limit: Limit) -> Reading {
   // In every division that's shown, each word is in exactly one field or remainder.
   claim every division in result.divisions {
     fields.words_in_all(division.fields) == words_in(text.char_list())
+  }
+
+  // Guessed words stay in brackets, and no others get any.
+  claim if brackets_pair_up(text.char_list()) {
+    every division in result.divisions { fields.keep_guesses(division.fields, text.char_list()) }
   }
 
   // A card with a tie or a remainder is always doubtful.
