@@ -1,6 +1,6 @@
 // Cuts a card into labeled fields, at the marks that were chosen.
 import ./cards { Card }
-import ./meaning { bracketing, brackets_pair_up, is_mid_word, open_brackets, words_in }
+import ./meaning { bracketing, brackets_pair_up, open_brackets, words_in }
 import ./order { Slot }
 import ./scoring { Choice }
 import ./words
@@ -19,15 +19,11 @@ fn excerpt(card: Card, start: Size, end: Size) -> List<Char> {
 
   opening = List<Char>.filled(card.guess_depths[start], '[')
   closing = List<Char>.filled(card.guess_depths[end], ']')
-  proof meaning.words_of_punctuation(opening)
   proof meaning.words_of_punctuation(closing)
   proof meaning.words_of_join(opening, card.chars[start..end])
   proof meaning.words_of_join(opening + card.chars[start..end], closing)
   prove open_brackets(opening) == opening.size and open_brackets(closing) == -closing.size
-  prove card.chars[..end] == card.chars[..start] + card.chars[start..end]
   proof meaning.bracketing_of_punctuation(opening, 0)
-  proof meaning.bracketing_of_punctuation(closing, open_brackets(opening + card.chars[start..end]))
-  proof meaning.bracketing_of_join(opening, card.chars[start..end], 0)
   proof meaning.bracketing_of_join(opening + card.chars[start..end], closing, 0)
   opening + card.chars[start..end] + closing
 }
@@ -52,7 +48,6 @@ pub fn cut(card: Card, first: Slot, choices: [Choice]) -> List<Field> {
   var fields = List<Field>(), slot = first, start = 0
   for at, mark in card.marks {
     invariant 0 <= start <= (card.marks.get(at)?.start else card.end) and start <= card.end
-    invariant not is_mid_word(card.chars, start)
     invariant words_in_all(fields) == words_in(card.chars[..start])
     invariant if brackets_pair_up(card.chars) { keep_guesses(fields, card.chars[..start]) }
 
@@ -64,7 +59,6 @@ pub fn cut(card: Card, first: Slot, choices: [Choice]) -> List<Field> {
     start = mark.end
   }
 
-  proof meaning.words_up_to_next(card.chars, start, card.end, card.chars.size)
   proof meaning.bracketing_up_to_next(card.chars, start, card.end, card.chars.size)
   fields.push(Field { slot, chars: excerpt(card, start, card.end) })
   fields

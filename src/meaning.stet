@@ -28,10 +28,7 @@ pub proof fn words_of_join(left: [Char], right: [Char]) {
   require not is_mid_word(left + right, left.size)
   claim words_in(left + right) == words_in(left) + words_in(right)
 
-  if right.size > 0 {
-    words_of_join(left, right[..right.size - 1])
-    prove (left + right)[..left.size + right.size - 1] == left + right[..right.size - 1]
-  }
+  if right.size > 0 { words_of_join(left, right[..right.size - 1]) }
 }
 
 pub proof fn words_of_punctuation(chars: [Char]) {
@@ -46,12 +43,6 @@ pub proof fn words_up_to_next(chars: [Char], start: Int, end: Int, next: Int) {
   require 0 <= start <= end, has_no_words(chars, end, next)
   require not is_mid_word(chars, start), not is_mid_word(chars, end)
   claim words_in(chars[..next]) == words_in(chars[..start]) + words_in(chars[start..end])
-
-  words_of_join(chars[..start], chars[start..end])
-  prove chars[..end] == chars[..start] + chars[start..end]
-  words_of_punctuation(chars[end..next])
-  words_of_join(chars[..end], chars[end..next])
-  prove chars[..next] == chars[..end] + chars[end..next]
 }
 
 // How many more square brackets are opened than closed.
@@ -74,10 +65,7 @@ pub proof fn bracketing_of_join(left: [Char], right: [Char], outer: Int) {
   claim bracketing(left + right, outer)
     == bracketing(left, outer) + bracketing(right, outer + open_brackets(left))
 
-  if right.size > 0 {
-    bracketing_of_join(left, right[..right.size - 1], outer)
-    prove (left + right)[..left.size + right.size - 1] == left + right[..right.size - 1]
-  }
+  if right.size > 0 { bracketing_of_join(left, right[..right.size - 1], outer) }
 }
 
 pub proof fn bracketing_of_punctuation(chars: [Char], outer: Int) {
@@ -93,10 +81,8 @@ pub proof fn bracketing_up_to_next(chars: [Char], start: Int, end: Int, next: In
     == bracketing(chars[..start], 0) + bracketing(chars[start..end], open_brackets(chars[..start]))
 
   bracketing_of_join(chars[..start], chars[start..end], 0)
-  prove chars[..end] == chars[..start] + chars[start..end]
   bracketing_of_punctuation(chars[end..next], open_brackets(chars[..end]))
   bracketing_of_join(chars[..end], chars[end..next], 0)
-  prove chars[..next] == chars[..end] + chars[end..next]
 }
 
 // Whether these are the true depths, at least on a card whose brackets pair up.

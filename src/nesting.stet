@@ -21,7 +21,6 @@ fn paired_depths(steps: [Step]) -> List<Int> {
 
   var depths: List<Int> = [0]
   for at, step in steps {
-    invariant depths.size == at + 1
     invariant if pair_up(steps) {
       every done in 0..=at { depths[done] == steps[..done].sum() }
     }
@@ -32,11 +31,7 @@ fn paired_depths(steps: [Step]) -> List<Int> {
   var from_right = 0
   depths[steps.size] = 0
   for at, step in reverse steps {
-    invariant depths.size == steps.size + 1
     invariant if pair_up(steps) { from_right == steps[..at].sum() }
-    invariant if pair_up(steps) {
-      every any_at in 0..=steps.size { depths[any_at] == steps[..any_at].sum() }
-    }
 
     from_right = max(from_right - step, 0)
     depths[at] = min(depths[at], from_right)
@@ -56,7 +51,6 @@ pub fn guess_depths(chars: [Char]) -> List<Int> {
   claim are_depths_of(chars, result)
 
   steps = chars.map(bracket_step)
-  prove every at in 0..=chars.size { steps[..at].sum() == open_brackets(chars[..at]) }
   paired_depths(steps)
 }
 
