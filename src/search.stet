@@ -3,7 +3,6 @@
 // A mark's points depend only on the field before it and the choice made there. So one pass from
 // the right finds the most that can still be scored from every mark, in every field. A pass from
 // the left then follows just the choices that can still end at or near the best score.
-import arrays
 import ./order { Slot }
 import ./scoring { Choice, Junction }
 
@@ -13,6 +12,12 @@ pub data Path {
 }
 
 type BySlot = [Int; Slot.all.size]
+
+fn by_slot(score: fn(Slot) -> Int) -> BySlot {
+  var scores: BySlot = [0; Slot.all.size]
+  for slot in Slot.all { scores[Int(slot)] = score(slot) }
+  scores
+}
 
 const every_choice: List<Choice> = [Choice.keep] + Slot.all.map(slot => Choice.cut(slot))
 
@@ -32,10 +37,10 @@ fn best_reach(junction: Junction, from: Slot, next: BySlot) -> Int {
 
 // Has an item for each mark, and one for the end of the card.
 fn best_scores(junctions: [Junction]) -> List<BySlot> {
-  var scores = List.filled(junctions.size + 1, arrays.map(Slot.all, scoring.closing))
+  var scores = List.filled(junctions.size + 1, by_slot(scoring.closing))
   for at, junction in reverse junctions {
     next = scores[at + 1]
-    scores[at] = arrays.map(Slot.all, from => best_reach(junction, from, next))
+    scores[at] = by_slot(from => best_reach(junction, from, next))
   }
 
   scores
