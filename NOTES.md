@@ -12,3 +12,15 @@
 4. A word that the cataloger put in square brackets is still in square brackets, and no other word is.
 5. Every card gets one record, and a card with a remainder is always on the doubtful list.
 6. The files that the libraries sent are never changed.
+
+## Other rules
+- The record of a tied card is the first division in the list. At the first mark where tied divisions differ, it's the one that keeps the mark among the words, if either does.
+- A card's lines are joined with a space, and any run of white space becomes one space. A word that was hyphenated across lines isn't rejoined.
+- A separator is in no field. Nor is the period that ends an area or the card, unless it follows an initial or a known abbreviation, or ends an ellipsis.
+- A bracket with no partner stays where it was typed, and marks no words as guessed. A guess inside another guess is never divided.
+- Marks inside parentheses or double quotation marks count strongly as part of the words.
+- Contributors are divided at semicolons only, so "A, B and C" is one field. Physical details and a series are each one field, with their own marks.
+- After the physical details, a series or a note, unrecognized text that follows a dash is a note. Before them, it's a remainder.
+- A card with no words at all is one remainder.
+- A file that isn't UTF-8 is refused with its line, and nothing is written for any file.
+- In text output, a control character is spelled out, as in `<U+001B>`. JSON has it exactly.
