@@ -7,6 +7,7 @@ pub type Clue =
   | lowercase
   | article
   | role              // edited by
+  | credit            // wood engravings by
   | full_name         // Jane Austen
   | single_name       // Shakespeare
   | edition           // 2nd rev. ed.
@@ -48,6 +49,7 @@ fn starts_with_entry(phrase: [Word], entries: Set<Text>) -> Bool {
 
 fn name_clue(phrase: [Word]) -> Clue? {
   if phrase[0].is_in(vocabulary.roles) { return :role }
+  if phrase[0].shape is :lowercase and phrase.any(word => word.key == "by") { return :credit }
   is_name = phrase[0].shape is :capitalized and phrase.all(word => {
     word.shape is :capitalized | :other or word.is_in(vocabulary.name_particles)
   })

@@ -30,6 +30,8 @@ test "people" {
     each("Jane Austen", "J.R.R. Tolkien", "Simone de Beauvoir", "Jean-Paul Sartre"),
     :full_name,
   )
+  expect has(each("drawings by Lois Darling", "illus. by C. Schwartz"), :credit)
+  expect not has(each("Death by water", "or, by Kierkegaard"), :credit)
   expect has("Shakespeare. London", :single_name)
   expect not has(each("or", "IP illustrated"), each(:role, :full_name, :single_name))
 }

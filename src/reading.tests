@@ -100,6 +100,20 @@ test "a dash in a title stays there if the title's area isn't over" {
 expect divisions("Hamlet ; Macbeth = Two plays")
   == ["title: Hamlet | title: Macbeth | parallel title: Two plays"]
 
+test "a semicolon parts two contributors, whatever the second one did" {
+  card = "Silent spring / by Rachel Carson{each("; ", ";")}drawings by Lois Darling."
+    + " -- Boston : Houghton Mifflin, 1962."
+  expect divisions(card) == [
+    "title: Silent spring | contributor: by Rachel Carson | contributor: drawings by Lois Darling"
+      + " | place: Boston | publisher: Houghton Mifflin | date: 1962",
+  ]
+
+  // With no clue, it's still cut, but a person is asked.
+  unknown = "Don Quijote / Cervantes; edición de F. Rico. -- Barcelona : Crítica, 1998."
+  expect divisions(unknown)[0].contains("contributor: edición de F. Rico")
+  expect doubts(unknown) == [:close_call]
+}
+
 test "what fits no field goes to the remainder" {
   expect divisions("Emma. — Gift of Mrs. Elton. — London : Dent, 1906.") == [
     "title: Emma | remainder: Gift of Mrs. Elton | place: London | publisher: Dent | date: 1906",

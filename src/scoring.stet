@@ -49,7 +49,7 @@ fn base(slot: Slot) -> Int {
 table evidence(slot: Slot, clue: Clue) -> Int {
   :subtitle                            | :lowercase or :article => 3
   :contributor or :edition_contributor | :role                  => 8
-  :contributor or :edition_contributor | :full_name             => 5
+  :contributor or :edition_contributor | :credit or :full_name  => 5
   :contributor or :edition_contributor | :single_name           => 2
   :contributor or :edition_contributor | :lowercase             => -2
   :edition                             | :edition               => 9
@@ -76,10 +76,11 @@ table is_usual_in(slot: Slot, kind: Kind) -> Bool {
 
 // Whether a field seldom has such a mark in it, however it's spaced.
 table is_odd_in(slot: Slot, kind: Kind, is_before_year: Bool) -> Bool {
-  :place or :publisher | :colon or :semicolon | _    => true
-  :place or :publisher | :comma               | true => true
-  :place               | :slash               | _    => true
-  _                    | _                    | _    => false
+  :place or :publisher                 | :colon or :semicolon | _    => true
+  :place or :publisher                 | :comma               | true => true
+  :place                               | :slash               | _    => true
+  :contributor or :edition_contributor | :semicolon           | _    => true
+  _                                    | _                    | _    => false
 }
 
 // The points for ending an area with this field. Publication details should end with a date.
