@@ -145,6 +145,8 @@ test "each reason for doubt" {
   expect doubts("Emma. — London : Dent.") == [:no_date]
 }
 
+expect doubts("Emma. London : Dent, 1906. Library's copy lacks a map") == [:kept_separator]
+
 test "two cards with no blank line between them are doubtful" {
   first = tidy_cards[each(0..tidy_cards.size)].0
   second = tidy_cards[each(0..tidy_cards.size)].0

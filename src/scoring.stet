@@ -79,6 +79,7 @@ table is_odd_in(slot: Slot, kind: Kind, is_before_year: Bool) -> Bool {
   :place or :publisher                 | :colon or :semicolon | _    => true
   :place or :publisher                 | :comma               | true => true
   :place                               | :slash               | _    => true
+  :date                                | :period              | _    => true
   :contributor or :edition_contributor | :semicolon           | _    => true
   _                                    | _                    | _    => false
 }
