@@ -86,8 +86,19 @@ A card is doubtful for any of these reasons, given here by their names in JSON:
 | `stray_bracket` | A square bracket has no partner |
 | `no_publisher`, `no_date` | That field wasn't found |
 
-A card can still be misread without a doubt, when it looks just like another. On a card with no
-spaced colon, "Client/Server Computing" reads as a title and an author.
+## How often it's right
+**A card can be misread and not be listed.** For instance, on a card with no spaced colon,
+"Client/Server Computing" reads as a title and an author. The scripts in test/ measure this:
+
+| Cards | Used to set the weights | Listed | Misread | Misread and not listed |
+|-|-|-:|-:|-:|
+| 200, of 50 real books | No | 21 | 14 | 2 |
+| 160, of 40 other books | Yes | 20 | 16 | 0 |
+| 20,000 made-up ones | Yes | 3,672 | 754 | 0 |
+
+Only the first row says anything about new cards, and it's a small sample. The books were described
+from memory, mostly in English, and each is typed in four regular ways. No library's own cards have
+been tried, so expect those to do worse.
 
 ## What's proved, and what's tested
 **Proved,** for every card and every division that's kept for it:
@@ -99,8 +110,6 @@ spaced colon, "Client/Server Computing" reads as a title and an author.
 
 **Only tested:**
 - That the search finds the best divisions and every tie, against trying them all on short cards.
-- The order of fields, the clues, the weights and the other doubts. On 20,000 made-up cards with
-  dropped spaces, about 4% are misread, all of those are listed as doubtful, and about 20% are
-  listed in all. Those cards helped to set the weights, so expect real ones to do worse.
+- The order of fields, the clues, the weights and the other doubts.
 - Cards with a stray bracket, splitting a file into cards, and writing the records and the list.
 - That `--review` never replaces an input, and saves the whole list or none of it.
