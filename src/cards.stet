@@ -1,4 +1,5 @@
 // Finds the marks on a card that might separate fields. Whether they do is decided elsewhere.
+import ./guesses
 import ./meaning { has_no_words, is_mid_word }
 import ./nesting
 import ./words { Word, is_dash }
@@ -37,7 +38,7 @@ pub type Card {
   pub readonly marks: List<Mark>,  // There's at most one between a word and the next.
   pub readonly end: Size,          // This leaves out the period that closes the description.
 }
-  claim meaning.are_depths_of(@chars, @guess_depths)
+  claim guesses.are_depths_of(@chars, @guess_depths)
   claim are_between_words(@chars, @marks, @end)
   claim has_no_words(@chars, @end, @chars.size) and not is_mid_word(@chars, @end)
 

@@ -1,6 +1,7 @@
 // Cuts a card into labeled fields, at the marks that were chosen.
 import ./cards { Card }
-import ./meaning { bracketing, brackets_pair_up, open_brackets, words_in }
+import ./guesses { bracketing, bracketing_on_card, brackets_pair_up, open_brackets }
+import ./meaning { words_in }
 import ./order { Slot }
 import ./scoring { Choice }
 import ./words
@@ -14,7 +15,7 @@ pub fn Field.text(self) -> Text { words.text_of(@chars) }
 fn excerpt(card: Card, start: Size, end: Size) -> List<Char> {
   require start <= end <= card.chars.size
   claim words_in(result) == words_in(card.chars[start..end])
-  claim bracketing(result, 0) == bracketing(card.chars[start..end], card.guess_depths[start])
+  claim bracketing(result, 0, 0) == bracketing_on_card(card.chars, start, end)
   claim if brackets_pair_up(card.chars) { open_brackets(result) == 0 }
 
   opening = List<Char>.filled(card.guess_depths[start], '[')
@@ -23,8 +24,15 @@ fn excerpt(card: Card, start: Size, end: Size) -> List<Char> {
   proof meaning.words_of_join(opening, card.chars[start..end])
   proof meaning.words_of_join(opening + card.chars[start..end], closing)
   prove open_brackets(opening) == opening.size and open_brackets(closing) == -closing.size
-  proof meaning.bracketing_of_punctuation(opening, 0)
-  proof meaning.bracketing_of_join(opening + card.chars[start..end], closing, 0)
+  proof guesses.bracketing_of_excerpt(card.chars, start, end, opening, closing)
+  prove if brackets_pair_up(card.chars) {
+    opening.size == open_brackets(card.chars[..start])
+      and closing.size == open_brackets(card.chars[..end])
+  } by {
+    guesses.depth_with_no_strays(card.chars, start)
+    guesses.depth_with_no_strays(card.chars, end)
+  }
+
   opening + card.chars[start..end] + closing
 }
 
@@ -32,10 +40,13 @@ pub spec fn words_in_all(fields: [Field]) -> [List<Char>] {
   fields.flat_map(field => words_in(field.chars))
 }
 
-// Whether each field closes its own brackets, and has each word inside as many as the card had.
-pub spec fn keep_guesses(fields: [Field], chars: [Char]) -> Bool {
-  fields.flat_map(field => bracketing(field.chars, 0)) == bracketing(chars, 0)
-    and every field in fields { open_brackets(field.chars) == 0 }
+// For each word character, how many pairs of brackets it's inside, with each field read by itself.
+pub spec fn bracketing_in_all(fields: [Field]) -> [Int] {
+  fields.flat_map(field => bracketing(field.chars, 0, 0))
+}
+
+pub spec fn close_their_brackets(fields: [Field]) -> Bool {
+  every field in fields { open_brackets(field.chars) == 0 }
 }
 
 pub fn cut(card: Card, first: Slot, choices: [Choice]) -> List<Field> {
@@ -43,23 +54,25 @@ pub fn cut(card: Card, first: Slot, choices: [Choice]) -> List<Field> {
 
   // Whatever is chosen, every word of the card is in exactly one field, whole and in order.
   claim words_in_all(result) == words_in(card.chars)
-  claim if brackets_pair_up(card.chars) { keep_guesses(result, card.chars) }
+  claim bracketing_in_all(result) == bracketing(card.chars, 0, 0)
+  claim if brackets_pair_up(card.chars) { close_their_brackets(result) }
 
   var fields = List<Field>(), slot = first, start = 0
   for at, mark in card.marks {
     invariant 0 <= start <= (card.marks.get(at)?.start else card.end) and start <= card.end
     invariant words_in_all(fields) == words_in(card.chars[..start])
-    invariant if brackets_pair_up(card.chars) { keep_guesses(fields, card.chars[..start]) }
+    invariant bracketing_in_all(fields) == bracketing_on_card(card.chars, 0, start)
+    invariant if brackets_pair_up(card.chars) { close_their_brackets(fields) }
 
     :cut(next) = choices[at] else continue
     proof meaning.words_up_to_next(card.chars, start, mark.start, mark.end)
-    proof meaning.bracketing_up_to_next(card.chars, start, mark.start, mark.end)
+    proof guesses.bracketing_up_to_next(card.chars, start, mark.start, mark.end)
     fields.push(Field { slot, chars: excerpt(card, start, mark.start) })
     slot = next
     start = mark.end
   }
 
-  proof meaning.bracketing_up_to_next(card.chars, start, card.end, card.chars.size)
+  proof guesses.bracketing_up_to_next(card.chars, start, card.end, card.chars.size)
   fields.push(Field { slot, chars: excerpt(card, start, card.end) })
   fields
 }

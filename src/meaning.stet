@@ -1,5 +1,4 @@
-// What the claims mean by a card's words and guesses. This is written apart from the code, and is
-// never built.
+// What the claims mean by a card's words. This is written apart from the code, and is never built.
 
 pub spec fn is_word_char(char: Char) -> Bool {
   char is not ' ' | ':' | '/' | ';' | '=' | ',' | '.' | '[' | ']' | '-' | '‐' | '–' | '—' | '―'
@@ -43,52 +42,4 @@ pub proof fn words_up_to_next(chars: [Char], start: Int, end: Int, next: Int) {
   require 0 <= start <= end, has_no_words(chars, end, next)
   require not is_mid_word(chars, start), not is_mid_word(chars, end)
   claim words_in(chars[..next]) == words_in(chars[..start]) + words_in(chars[start..end])
-}
-
-// How many more square brackets are opened than closed.
-pub spec fn open_brackets(chars: [Char]) -> Int {
-  chars.sum(char => if char == '[' { 1 } else if char == ']' { -1 } else { 0 })
-}
-
-pub spec fn brackets_pair_up(chars: [Char]) -> Bool {
-  open_brackets(chars) == 0 and every at in 0..=chars.size { open_brackets(chars[..at]) >= 0 }
-}
-
-// For each word character, how many brackets it's inside, if the text itself is inside `outer`.
-pub spec fn bracketing(chars: [Char], outer: Int) -> [Int] {
-  last = chars.last() else return []
-  before = chars[..chars.size - 1]
-  bracketing(before, outer) + if is_word_char(last) { [outer + open_brackets(before)] } else { [] }
-}
-
-pub proof fn bracketing_of_join(left: [Char], right: [Char], outer: Int) {
-  claim bracketing(left + right, outer)
-    == bracketing(left, outer) + bracketing(right, outer + open_brackets(left))
-
-  if right.size > 0 { bracketing_of_join(left, right[..right.size - 1], outer) }
-}
-
-pub proof fn bracketing_of_punctuation(chars: [Char], outer: Int) {
-  require has_no_words(chars, 0, chars.size)
-  claim bracketing(chars, outer).size == 0
-
-  if chars.size > 0 { bracketing_of_punctuation(chars[..chars.size - 1], outer) }
-}
-
-pub proof fn bracketing_up_to_next(chars: [Char], start: Int, end: Int, next: Int) {
-  require 0 <= start <= end, has_no_words(chars, end, next)
-  claim bracketing(chars[..next], 0)
-    == bracketing(chars[..start], 0) + bracketing(chars[start..end], open_brackets(chars[..start]))
-
-  bracketing_of_join(chars[..start], chars[start..end], 0)
-  bracketing_of_punctuation(chars[end..next], open_brackets(chars[..end]))
-  bracketing_of_join(chars[..end], chars[end..next], 0)
-}
-
-// Whether these are the true depths, at least on a card whose brackets pair up.
-pub spec fn are_depths_of(chars: [Char], depths: [Int]) -> Bool {
-  depths.size == chars.size + 1
-    and if brackets_pair_up(chars) {
-      every at in 0..=chars.size { depths[at] == open_brackets(chars[..at]) }
-    }
 }

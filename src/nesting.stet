@@ -3,26 +3,24 @@
 // A list of depths has an item for the place before each character, and one for the end. Only
 // pairs count, so a typist's unclosed bracket doesn't swallow the rest of the card.
 import unicode
-import ./meaning { are_depths_of, open_brackets }
+import ./guesses { are_depths_of, opens, unclosed, unopened }
 
 type Step = Int where -1 <= it <= 1  // A character opens a pair, closes one or does neither.
 
-spec fn pair_up(steps: [Step]) -> Bool {
-  steps.sum() == 0 and every at in 0..=steps.size { steps[..at].sum() >= 0 }
+spec fn are_bracket_steps(chars: [Char], steps: [Step]) -> Bool {
+  chars.size == steps.size and every at, char in chars { steps[at] == opens(char) }
 }
 
 // From the left, we can tell that a closer has no opener. From the right, we can tell that an
 // opener has no closer. The lesser of the two depths leaves out both kinds.
-fn paired_depths(steps: [Step]) -> List<Int> {
+fn paired_depths(steps: [Step], chars: ProofOnly<[Char]>) -> List<Int> {
   claim result.size == steps.size + 1
-  claim if pair_up(steps) {
-    every at in 0..=steps.size { result[at] == steps[..at].sum() }
-  }
+  claim if are_bracket_steps(chars, steps) { are_depths_of(chars, result) }
 
   var depths: List<Int> = [0]
   for at, step in steps {
-    invariant if pair_up(steps) {
-      every done in 0..=at { depths[done] == steps[..done].sum() }
+    invariant if are_bracket_steps(chars, steps) {
+      every done in 0..=at { depths[done] == unclosed(chars[..done], 0) }
     }
 
     depths.push(max(depths[at] + step, 0))
@@ -31,7 +29,18 @@ fn paired_depths(steps: [Step]) -> List<Int> {
   var from_right = 0
   depths[steps.size] = 0
   for at, step in reverse steps {
-    invariant if pair_up(steps) { from_right == steps[..at].sum() }
+    invariant if are_bracket_steps(chars, steps) {
+      from_right == unopened(chars[at..], 0)
+        and (every left in 0..at { depths[left] == unclosed(chars[..left], 0) })
+        and every done in at..=steps.size { depths[done] == guesses.depth_at(chars, done) }
+    }
+
+    prove if chars.size == steps.size {
+      unopened(chars[at..], 0) == max(unopened(chars[at + 1..], 0) - opens(chars[at]), 0)
+    } by {
+      guesses.waiting_of_join([chars[at]], chars[at + 1..], 0, 0)
+      prove chars[at..] == [chars[at]] + chars[at + 1..]
+    }
 
     from_right = max(from_right - step, 0)
     depths[at] = min(depths[at], from_right)
@@ -51,7 +60,7 @@ pub fn guess_depths(chars: [Char]) -> List<Int> {
   claim are_depths_of(chars, result)
 
   steps = chars.map(bracket_step)
-  paired_depths(steps)
+  paired_depths(steps, proof_only(chars))
 }
 
 fn aside_step(chars: [Char], at: Size) -> Step {
@@ -69,5 +78,5 @@ fn is_wordlike(chars: [Char], at: Int) -> Bool {
 
 // An aside is text in parentheses or quotation marks, whose punctuation is usually its own.
 pub fn aside_depths(chars: [Char]) -> List<Int> {
-  paired_depths(List.filled_by(chars.size, at => aside_step(chars, at)))
+  paired_depths(List.filled_by(chars.size, at => aside_step(chars, at)), proof_only(chars))
 }

@@ -15,5 +15,5 @@ test "agrees with pairing by a stack" (steps: List<Step>) {
     }
   }
 
-  expect paired_depths(steps) == expected
+  expect paired_depths(steps, proof_only([])) == expected
 }

@@ -1,7 +1,8 @@
 // Reads one card: finds its best division, any that come close, and any reasons to doubt it.
 import ./cards { Card }
 import ./fields { Field }
-import ./meaning { brackets_pair_up, words_in }
+import ./guesses { bracketing, brackets_pair_up }
+import ./meaning { words_in }
 import ./order { Slot }
 import ./scoring { Choice, Junction }
 import ./search
@@ -84,9 +85,13 @@ pub fn read(text: Str, limit: Limit) -> Reading {
     fields.words_in_all(division.fields) == words_in(text.char_list())
   }
 
-  // Guessed words stay in brackets, and no others get any.
+  // Guessed words stay in brackets, and no others get any, even on a card with a stray bracket.
+  claim every division in result.divisions {
+    fields.bracketing_in_all(division.fields) == bracketing(text.char_list(), 0, 0)
+  }
+
   claim if brackets_pair_up(text.char_list()) {
-    every division in result.divisions { fields.keep_guesses(division.fields, text.char_list()) }
+    every division in result.divisions { fields.close_their_brackets(division.fields) }
   }
 
   // A card with a tie or a remainder is always doubtful.

@@ -114,6 +114,13 @@ test "a semicolon parts two contributors, whatever the second one did" {
   expect doubts(unknown) == [:close_call]
 }
 
+test "a stray bracket stays where it is, and the pairs beside it are still guesses" {
+  expect divisions("Emma [a novel / Jane Austen. -- [London : Dent], 1906.") == [
+    "title: Emma [a novel | contributor: Jane Austen | place: [London] | publisher: [Dent]"
+      + " | date: 1906",
+  ]
+}
+
 test "what fits no field goes to the remainder" {
   expect divisions("Emma. — Gift of Mrs. Elton. — London : Dent, 1906.") == [
     "title: Emma | remainder: Gift of Mrs. Elton | place: London | publisher: Dent | date: 1906",
