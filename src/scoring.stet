@@ -17,7 +17,7 @@ pub fn Choice.slot_after(self, from: Slot) -> Slot {
 }
 
 // What it costs to go against the way that a mark was typed.
-data Costs { cut: Int = 0, keep: Int = 0 }
+data Costs { cut: u8 = 0, keep: u8 = 0 }
 
 table typed_costs(kind: Kind, spacing: Spacing) -> Costs {
   :period_dash      | _        => Costs { keep: 12 }
@@ -46,7 +46,7 @@ fn base(slot: Slot) -> Int {
   }
 }
 
-table evidence(slot: Slot, clue: Clue) -> Int {
+table evidence(slot: Slot, clue: Clue) -> i8 {
   :subtitle                            | :lowercase or :article => 3
   :contributor or :edition_contributor | :role                  => 8
   :contributor or :edition_contributor | :credit or :full_name  => 5
@@ -138,7 +138,7 @@ pub fn junctions(card: Card) -> List<Junction> {
 pub fn Junction.keep_points(self, slot: Slot) -> Int {
   if @is_in_aside or is_usual_in(slot, @kind) { return 0 }
 
-  -@costs.keep - if is_odd_in(slot, @kind, @clues.has(:year)) { 5 } else { 0 }
+  -Int(@costs.keep) - if is_odd_in(slot, @kind, @clues.has(:year)) { 5 } else { 0 }
 }
 
 // Once the book has been described, anything after a dash is a note, unless it looks like an area
@@ -168,12 +168,14 @@ fn needs_clue(slot: Slot) -> Bool {
 // The points for how much the words after the mark look like this field, or none if they can't be.
 fn Junction.likeness(self, from: Slot, to: Slot) -> Int? {
   if to is :note and @is_free_note(from) { return -3 }
-  clue_points = @clues.sum(clue => evidence(to, clue))
+  clue_points = @clues.sum(clue => Int(evidence(to, clue)))
   if needs_clue(to) and clue_points <= 0 { none } else { base(to) + clue_points }
 }
 
 // Returns none if the choice isn't allowed. Keeping a mark always is.
 pub fn Junction.points(self, from: Slot, choice: Choice) -> Int? {
+  claim never panics
+
   :cut(to) = choice else return @keep_points(from)
   if not order.can_follow(from, @kind, to) { return none }
   (try @likeness(from, to)) + sequence_points(from, @kind, to) - @costs.cut

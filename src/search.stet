@@ -3,8 +3,11 @@
 // A mark's points depend only on the field before it and the choice made there. So one pass from
 // the right finds the most that can still be scored from every mark, in every field. A pass from
 // the left then follows just the choices that can still end at or near the best score.
+part search_proofs
+
 import ./order { Slot }
 import ./scoring { Choice, Junction }
+import ./totals { points_so_far, score_of, slot_reached }
 
 pub data Path {
   score: Int,
@@ -23,10 +26,14 @@ const every_choice: List<Choice> = [Choice.keep] + Slot.all.map(slot => Choice.c
 
 // The most that can be scored from this mark on, with this choice, given the same for the next.
 fn reach(junction: Junction, from: Slot, choice: Choice, next: BySlot) -> Int? {
+  claim result == exact_reach(junction, from, choice, next)
+
   (try junction.points(from, choice)) + next[Int(choice.slot_after(from))]
 }
 
 fn best_reach(junction: Junction, from: Slot, next: BySlot) -> Int {
+  claim is_best_reach(junction, from, next, result)
+
   var best = reach(junction, from, :keep, next) else panic("a mark can always be kept")
   for to in Slot.all {
     if reach(junction, from, :cut(to), next) is some(score) { best = max(best, score) }
@@ -37,8 +44,16 @@ fn best_reach(junction: Junction, from: Slot, next: BySlot) -> Int {
 
 // Has an item for each mark, and one for the end of the card.
 fn best_scores(junctions: [Junction]) -> List<BySlot> {
+  claim are_best_scores(junctions, result)
+
   var scores = List.filled(junctions.size + 1, by_slot(scoring.closing))
   for at, junction in reverse junctions {
+    invariant scores.size == junctions.size + 1
+    invariant every slot: Slot { scores[junctions.size][Int(slot)] == scoring.closing(slot) }
+    invariant every done in at..junctions.size {
+      is_best_row(junctions[done], scores[done], scores[done + 1])
+    }
+
     next = scores[at + 1]
     scores[at] = by_slot(from => best_reach(junction, from, next))
   }
@@ -61,24 +76,89 @@ fn advance(
   next: BySlot,
   margin: Size,
 ) -> List<Step> {
+  proved require is_best_row(junction, here, next)
+  proved require every step in steps { 0 <= step.loss <= margin }
+  claim every step in result {
+    is_step_from(steps, junction, here, next, step) and step.loss <= margin
+  }
+
+  claim is_as_good(result, steps)
+
   var following = List<Step>()
   for parent, step in steps {
-    for choice in every_choice {
+    invariant every new in following {
+      is_step_from(steps, junction, here, next, new) and new.loss <= margin
+    }
+
+    invariant is_as_good(following, steps[..parent])
+
+    spec earlier = following
+    for tried, choice in every_choice {
+      invariant every new in following {
+        is_step_from(steps, junction, here, next, new) and new.loss <= margin
+      }
+
+      invariant is_as_good(following, earlier)
+      invariant if any done in 0..tried {
+        exact_reach(junction, step.slot, every_choice[done], next) == here[Int(step.slot)]
+      } {
+        is_as_good(following, steps[..parent + 1])
+      }
+
       score = reach(junction, step.slot, choice, next) else continue
       loss = step.loss + here[Int(step.slot)] - score
       if loss <= margin {
         following.push(Step { parent, choice, slot: choice.slot_after(step.slot), loss })
       }
     }
+
+    proof some_choice_is_best(junction, here, next, step.slot)
   }
 
   following
 }
 
+// Keeps the `count` best ways to get past one more mark, best first.
+fn next_layer(
+  steps: [Step],
+  junction: Junction,
+  here: BySlot,
+  next: BySlot,
+  margin: Size,
+  count: Size,
+) -> List<Step> {
+  proved require is_best_row(junction, here, next), is_layer(steps, margin, count)
+  claim is_layer(result, margin, count)
+  claim is_layer_after(steps, junction, here, next, result)
+
+  var following = advance(steps, junction, here, next, margin)
+  spec unsorted = following
+
+  // A loss is exact and not an estimate, so what's dropped here could never have caught up.
+  following.sort_by(step => step.loss)
+  prove is_as_good(following, unsorted)
+  prove every at in 0..steps.size {
+    at < following.size and following[at].loss <= steps[at].loss
+  } by {
+    as_good_at_each_rank(following, steps, at)
+  }
+
+  prove every step in following {
+    is_step_from(steps, junction, here, next, step) and 0 <= step.loss <= margin
+  }
+
+  following.truncate(count)
+  following
+}
+
 // `layers` has the start, and then the steps at each mark.
 fn choices_leading_to(layers: [List<Step>], last: Size) -> List<Choice> {
+  claim result == trail(layers, layers.size - 1, last)
+
   var choices = List<Choice>(), at = last
-  for layer in reverse layers[1..] {
+  for depth, layer in reverse layers[1..] {
+    invariant trail(layers, layers.size - 1, last) == trail(layers, depth, at) + choices.reversed()
+
     choices.push(layer[at].choice)
     at = layer[at].parent
   }
@@ -90,19 +170,41 @@ fn choices_leading_to(layers: [List<Step>], last: Size) -> List<Choice> {
 // `count`, it returns the best `count` of them.
 pub fn best_paths(junctions: [Junction], first: Slot, margin: Size, count: Size) -> List<Path> {
   require count > 0
+  claim 0 < result.size <= count
+
+  // Each is a division that's allowed, with its true score.
+  claim every path in result { score_of(junctions, first, path.choices) == path.score }
+  claim every at in 1..result.size {
+    result[0].score - margin <= result[at].score <= result[at - 1].score
+  }
+
+  // No division of any kind scores more than the first.
+  claim every rival: List<Choice> {
+    if score_of(junctions, first, rival) is some(score) { score <= result[0].score }
+  }
 
   scores = best_scores(junctions)
   var layers: List<List<Step>> = [[Step { parent: 0, choice: :keep, slot: first, loss: 0 }]]
   for at, junction in junctions {
-    var steps = advance(layers[at], junction, scores[at], scores[at + 1], margin)
+    invariant layers.size == at + 1 and are_layers(junctions, scores, first, margin, count, layers)
 
-    // A loss is exact and not an estimate, so what's dropped here could never have caught up.
-    steps.sort_by(step => step.loss)
-    steps.truncate(count)
-    layers.push(steps)
+    layers.push(next_layer(layers[at], junction, scores[at], scores[at + 1], margin, count))
   }
 
   ends = layers[junctions.size]
+  prove every at, end in ends {
+    score_of(junctions, first, trail(layers, junctions.size, at))
+      == scores[0][Int(first)] - end.loss
+  } by {
+    trail_has_its_loss(junctions, scores, first, margin, count, layers, junctions.size, at)
+  }
+
+  prove every rival: List<Choice> {
+    if score_of(junctions, first, rival) is some(score) { score <= scores[0][Int(first)] }
+  } by {
+    nothing_beats_the_table(junctions, scores, first, rival)
+  }
+
   List.filled_by(ends.size, at => Path {
     score: scores[0][Int(first)] - ends[at].loss,
     choices: choices_leading_to(layers, at),

@@ -1,0 +1,201 @@
+// Why the search is right. Nothing here is built.
+part of search
+
+// Whether `best` is the most that any choice at this mark can reach.
+spec fn is_best_reach(junction: Junction, from: Slot, next: BySlot, best: Int) -> Bool {
+  (any choice: Choice { exact_reach(junction, from, choice, next) == best })
+    and every choice: Choice {
+      if exact_reach(junction, from, choice, next) is some(score) { score <= best }
+    }
+}
+
+spec fn exact_reach(junction: Junction, from: Slot, choice: Choice, next: BySlot) -> Int? {
+  (try junction.points(from, choice)) + next[Int(choice.slot_after(from))]
+}
+
+spec fn is_best_row(junction: Junction, here: BySlot, next: BySlot) -> Bool {
+  opaque
+  every from: Slot { is_best_reach(junction, from, next, here[Int(from)]) }
+}
+
+spec fn are_best_scores(junctions: [Junction], scores: [BySlot]) -> Bool {
+  scores.size == junctions.size + 1
+    and (every slot: Slot { scores[junctions.size][Int(slot)] == scoring.closing(slot) })
+    and every at, junction in junctions { is_best_row(junction, scores[at], scores[at + 1]) }
+}
+
+// No division can end with more than it has so far, plus the best score from where it's got to.
+proof fn nothing_beats_the_table(
+  junctions: [Junction],
+  scores: [BySlot],
+  first: Slot,
+  choices: [Choice],
+) {
+  require are_best_scores(junctions, scores), choices.size <= junctions.size
+  claim if points_so_far(junctions, first, choices) is some(points) {
+    points + scores[choices.size][Int(slot_reached(first, choices))] <= scores[0][Int(first)]
+  }
+
+  if choices.last() is some(last) {
+    earlier = choices[..choices.size - 1]
+    nothing_beats_the_table(junctions, scores, first, earlier)
+    no_choice_gains(
+      junctions[earlier.size],
+      scores[earlier.size],
+      scores[choices.size],
+      slot_reached(first, earlier),
+      last,
+    )
+  }
+}
+
+proof fn no_choice_gains(
+  junction: Junction,
+  here: BySlot,
+  next: BySlot,
+  from: Slot,
+  choice: Choice,
+) {
+  require is_best_row(junction, here, next)
+  claim if exact_reach(junction, from, choice, next) is some(score) { score <= here[Int(from)] }
+}
+
+spec fn position_of(choice: Choice) -> Int {
+  claim 0 <= result < every_choice.size and every_choice[result] == choice
+
+  if choice is :cut(slot) { Int(slot) + 1 } else { 0 }
+}
+
+proof fn some_choice_is_best(junction: Junction, here: BySlot, next: BySlot, from: Slot) {
+  require is_best_row(junction, here, next)
+  claim any at in 0..every_choice.size {
+    exact_reach(junction, from, every_choice[at], next) == here[Int(from)]
+  }
+
+  prove every choice: Choice { every_choice[position_of(choice)] == choice }
+}
+
+// Whether the step is an allowed choice after one of `steps`, with the right slot and loss.
+spec fn is_step_from(
+  steps: [Step],
+  junction: Junction,
+  here: BySlot,
+  next: BySlot,
+  step: Step,
+) -> Bool {
+  parent = steps.get(step.parent) else return false
+  score = exact_reach(junction, parent.slot, step.choice, next) else return false
+  step.slot == step.choice.slot_after(parent.slot)
+    and step.loss == parent.loss + here[Int(parent.slot)] - score
+    and step.loss >= parent.loss
+}
+
+// Whether `steps` has at least as many as `others` do within any bound on the loss.
+spec fn is_as_good(steps: [Step], others: [Step]) -> Bool {
+  every bound: Int {
+    steps.count(step => step.loss <= bound) >= others.count(step => step.loss <= bound)
+  }
+}
+
+spec fn is_best_first(steps: [Step]) -> Bool {
+  every later in 0..steps.size {
+    every at in 0..later { steps[at].loss <= steps[later].loss }
+  }
+}
+
+proof fn as_good_at_each_rank(steps: [Step], others: [Step], at: Int) {
+  require is_as_good(steps, others),
+    is_best_first(steps),
+    is_best_first(others),
+    0 <= at < others.size
+  claim at < steps.size and steps[at].loss <= others[at].loss
+
+  bound = others[at].loss
+  prove others[..at + 1].count(step => step.loss <= bound) == at + 1
+  prove steps.count(step => step.loss <= bound) > at
+  if steps[at].loss > bound { prove steps[at..].count(step => step.loss <= bound) == 0 }
+}
+
+spec fn is_layer(steps: [Step], margin: Int, count: Int) -> Bool {
+  0 < steps.size <= count
+    and steps[0].loss == 0
+    and is_best_first(steps)
+    and every step in steps { 0 <= step.loss <= margin }
+}
+
+spec fn is_layer_after(
+  steps: [Step],
+  junction: Junction,
+  here: BySlot,
+  next: BySlot,
+  following: [Step],
+) -> Bool {
+  opaque
+  (every step in following { is_step_from(steps, junction, here, next, step) })
+    and steps.size <= following.size
+    and every at, step in steps { following[at].loss <= step.loss }
+}
+
+spec fn are_layers(
+  junctions: [Junction],
+  scores: [BySlot],
+  first: Slot,
+  margin: Int,
+  count: Int,
+  layers: [List<Step>],
+) -> Bool {
+  0 < layers.size <= scores.size
+    and scores.size == junctions.size + 1
+    and layers[0].size == 1
+    and layers[0][0].slot == first
+    and (every layer in layers { is_layer(layer, margin, count) })
+    and every at in 0..layers.size - 1 {
+      is_layer_after(layers[at], junctions[at], scores[at], scores[at + 1], layers[at + 1])
+    }
+}
+
+// The choices that lead to a step in the layer at this depth.
+spec fn trail(layers: [List<Step>], depth: Int, at: Int) -> [Choice] {
+  if not (0 < depth < layers.size and 0 <= at < layers[depth].size) { return [] }
+  step = layers[depth][at]
+  trail(layers, depth - 1, step.parent) + [step.choice]
+}
+
+proof fn trail_has_its_loss(
+  junctions: [Junction],
+  scores: [BySlot],
+  first: Slot,
+  margin: Int,
+  count: Int,
+  layers: [List<Step>],
+  depth: Int,
+  at: Int,
+) {
+  require are_layers(junctions, scores, first, margin, count, layers)
+  require 0 <= depth < layers.size, 0 <= at < layers[depth].size
+
+  spec choices = trail(layers, depth, at)
+  spec step = layers[depth][at]
+  claim choices.size == depth and slot_reached(first, choices) == step.slot
+  claim points_so_far(junctions, first, choices)
+    == scores[0][Int(first)] - step.loss - scores[depth][Int(step.slot)]
+
+  if depth > 0 {
+    prove is_layer_after(
+      layers[depth - 1],
+      junctions[depth - 1],
+      scores[depth - 1],
+      scores[depth],
+      layers[depth],
+    )
+    prove is_step_from(
+      layers[depth - 1],
+      junctions[depth - 1],
+      scores[depth - 1],
+      scores[depth],
+      step,
+    )
+    trail_has_its_loss(junctions, scores, first, margin, count, layers, depth - 1, step.parent)
+    prove choices[..depth - 1] == trail(layers, depth - 1, step.parent)
+  }
+}

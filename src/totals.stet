@@ -1,0 +1,25 @@
+// What the claims mean by a division's score. This is written apart from the search, and is never
+// built. A division is a choice at each mark, and a shorter list of choices is the start of one.
+import ./order { Slot }
+import ./scoring { Choice, Junction }
+
+// The field that the words after these choices are in.
+pub spec fn slot_reached(first: Slot, choices: [Choice]) -> Slot {
+  last = choices.last() else return first
+  if last is :cut(to) { to } else { slot_reached(first, choices[..choices.size - 1]) }
+}
+
+// The sum of the points for these choices, or none if one of them isn't allowed.
+pub spec fn points_so_far(junctions: [Junction], first: Slot, choices: [Choice]) -> Int? {
+  last = choices.last() else return 0
+  earlier = choices[..choices.size - 1]
+  junction = try junctions.get(earlier.size)
+  (try points_so_far(junctions, first, earlier))
+    + (try junction.points(slot_reached(first, earlier), last))
+}
+
+// Returns none unless the choices are a whole division that's allowed.
+pub spec fn score_of(junctions: [Junction], first: Slot, choices: [Choice]) -> Int? {
+  if choices.size != junctions.size { return none }
+  (try points_so_far(junctions, first, choices)) + scoring.closing(slot_reached(first, choices))
+}
