@@ -83,6 +83,14 @@ fn advance(
   }
 
   claim is_as_good(result, steps)
+  claim are_distinct(result)
+  claim every parent in 0..steps.size {
+    every choice: Choice {
+      if loss_after(steps[parent], junction, here, next, choice) is some(loss) and loss <= margin {
+        has_step(result, parent, choice)
+      }
+    }
+  }
 
   var following = List<Step>()
   for parent, step in steps {
@@ -91,6 +99,14 @@ fn advance(
     }
 
     invariant is_as_good(following, steps[..parent])
+    invariant are_distinct(following) and every new in following { new.parent < parent }
+    invariant every done in 0..parent {
+      every choice: Choice {
+        if loss_after(steps[done], junction, here, next, choice) is some(loss) and loss <= margin {
+          has_step(following, done, choice)
+        }
+      }
+    }
 
     spec earlier = following
     for tried, choice in every_choice {
@@ -98,7 +114,19 @@ fn advance(
         is_step_from(steps, junction, here, next, new) and new.loss <= margin
       }
 
-      invariant is_as_good(following, earlier)
+      invariant is_as_good(following, earlier) and earlier.is_prefix_of(following)
+      invariant are_distinct(following) and every new in following {
+        new.parent < parent or (new.parent == parent and position_of(new.choice) < tried)
+      }
+
+      invariant every other: Choice {
+        if position_of(other) < tried
+            and loss_after(step, junction, here, next, other) is some(loss)
+            and loss <= margin {
+          has_step(following, parent, other)
+        }
+      }
+
       invariant if any done in 0..tried {
         exact_reach(junction, step.slot, every_choice[done], next) == here[Int(step.slot)]
       } {
@@ -130,6 +158,7 @@ fn next_layer(
   proved require is_best_row(junction, here, next), is_layer(steps, margin, count)
   claim is_layer(result, margin, count)
   claim is_layer_after(steps, junction, here, next, result)
+  claim drops_only_the_worst(steps, junction, here, next, margin, count, result)
 
   var following = advance(steps, junction, here, next, margin)
   spec unsorted = following
@@ -147,7 +176,23 @@ fn next_layer(
     is_step_from(steps, junction, here, next, step) and 0 <= step.loss <= margin
   }
 
+  prove are_distinct(following)
+  prove every step in unsorted { following.has(step) }
+  spec sorted = following
   following.truncate(count)
+  prove every parent in 0..steps.size {
+    every choice: Choice {
+      if loss_after(steps[parent], junction, here, next, choice) is some(loss) and loss <= margin {
+        has_step(following, parent, choice) or is_full(following, count, loss)
+      }
+    }
+  } by {
+    prove has_step(unsorted, parent, choice)
+      or not (loss_after(steps[parent], junction, here, next, choice) is some(l) and l <= margin)
+    prove has_step(sorted, parent, choice)
+      or not (loss_after(steps[parent], junction, here, next, choice) is some(l) and l <= margin)
+  }
+
   following
 }
 
@@ -183,6 +228,18 @@ pub fn best_paths(junctions: [Junction], first: Slot, margin: Size, count: Size)
     if score_of(junctions, first, rival) is some(score) { score <= result[0].score }
   }
 
+  // None is there twice, and one that's close is left out only for `count` that are as good.
+  claim every later, path in result {
+    every other in result[..later] { other.choices != path.choices }
+  }
+
+  claim every rival: List<Choice> {
+    if score_of(junctions, first, rival) is some(score) and score >= result[0].score - margin {
+      (any path in result { path.choices == rival })
+        or (result.size == count and score <= result[count - 1].score)
+    }
+  }
+
   scores = best_scores(junctions)
   var layers: List<List<Step>> = [[Step { parent: 0, choice: :keep, slot: first, loss: 0 }]]
   for at, junction in junctions {
@@ -203,6 +260,24 @@ pub fn best_paths(junctions: [Junction], first: Slot, margin: Size, count: Size)
     if score_of(junctions, first, rival) is some(score) { score <= scores[0][Int(first)] }
   } by {
     nothing_beats_the_table(junctions, scores, first, rival)
+  }
+
+  prove every later in 0..ends.size {
+    every at in 0..later {
+      trail(layers, junctions.size, at) != trail(layers, junctions.size, later)
+    }
+  } by {
+    trails_differ(junctions, scores, first, margin, count, layers, junctions.size, at, later)
+  }
+
+  prove every rival: List<Choice> {
+    if score_of(junctions, first, rival) is some(score)
+        and score >= scores[0][Int(first)] - margin {
+      (any at in 0..ends.size { trail(layers, junctions.size, at) == rival })
+        or is_full(ends, count, scores[0][Int(first)] - score)
+    }
+  } by {
+    close_trail_is_kept(junctions, scores, first, margin, count, layers, rival)
   }
 
   List.filled_by(ends.size, at => Path {

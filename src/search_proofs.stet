@@ -120,6 +120,7 @@ spec fn is_layer(steps: [Step], margin: Int, count: Int) -> Bool {
   0 < steps.size <= count
     and steps[0].loss == 0
     and is_best_first(steps)
+    and are_distinct(steps)
     and every step in steps { 0 <= step.loss <= margin }
 }
 
@@ -134,6 +135,48 @@ spec fn is_layer_after(
   (every step in following { is_step_from(steps, junction, here, next, step) })
     and steps.size <= following.size
     and every at, step in steps { following[at].loss <= step.loss }
+}
+
+spec fn are_distinct(steps: [Step]) -> Bool {
+  steps.all_distinct(step => (step.parent, step.choice))
+}
+
+spec fn has_step(steps: [Step], parent: Int, choice: Choice) -> Bool {
+  any step in steps { step.parent == parent and step.choice == choice }
+}
+
+spec fn loss_after(
+  step: Step,
+  junction: Junction,
+  here: BySlot,
+  next: BySlot,
+  choice: Choice,
+) -> Int? {
+  step.loss + here[Int(step.slot)] - (try exact_reach(junction, step.slot, choice, next))
+}
+
+// Whether a layer has no room for a step with this loss.
+spec fn is_full(steps: [Step], count: Int, loss: Int) -> Bool {
+  0 < count == steps.size and steps[count - 1].loss <= loss
+}
+
+spec fn drops_only_the_worst(
+  steps: [Step],
+  junction: Junction,
+  here: BySlot,
+  next: BySlot,
+  margin: Int,
+  count: Int,
+  following: [Step],
+) -> Bool {
+  opaque
+  every parent in 0..steps.size {
+    every choice: Choice {
+      if loss_after(steps[parent], junction, here, next, choice) is some(loss) and loss <= margin {
+        has_step(following, parent, choice) or is_full(following, count, loss)
+      }
+    }
+  }
 }
 
 spec fn are_layers(
@@ -151,6 +194,15 @@ spec fn are_layers(
     and (every layer in layers { is_layer(layer, margin, count) })
     and every at in 0..layers.size - 1 {
       is_layer_after(layers[at], junctions[at], scores[at], scores[at + 1], layers[at + 1])
+        and drops_only_the_worst(
+          layers[at],
+          junctions[at],
+          scores[at],
+          scores[at + 1],
+          margin,
+          count,
+          layers[at + 1],
+        )
     }
 }
 
@@ -198,4 +250,106 @@ proof fn trail_has_its_loss(
     trail_has_its_loss(junctions, scores, first, margin, count, layers, depth - 1, step.parent)
     prove choices[..depth - 1] == trail(layers, depth - 1, step.parent)
   }
+}
+
+proof fn trails_differ(
+  junctions: [Junction],
+  scores: [BySlot],
+  first: Slot,
+  margin: Int,
+  count: Int,
+  layers: [List<Step>],
+  depth: Int,
+  one: Int,
+  other: Int,
+) {
+  require are_layers(junctions, scores, first, margin, count, layers)
+  require 0 <= depth < layers.size,
+    0 <= one < layers[depth].size,
+    0 <= other < layers[depth].size,
+    one != other
+  claim trail(layers, depth, one) != trail(layers, depth, other)
+
+  a = layers[depth][one]
+  b = layers[depth][other]
+  prove is_layer(layers[depth], margin, count)
+  prove is_layer_after(
+    layers[depth - 1],
+    junctions[depth - 1],
+    scores[depth - 1],
+    scores[depth],
+    layers[depth],
+  )
+  prove a.parent < layers[depth - 1].size and b.parent < layers[depth - 1].size
+  if a.parent != b.parent {
+    trails_differ(junctions, scores, first, margin, count, layers, depth - 1, a.parent, b.parent)
+  } else {
+    prove a.choice != b.choice
+  }
+}
+
+// A start that's within the margin is in its layer, unless that's full of others as good. If it was
+// crowded out earlier, it still is, since each of those others has a way on that loses nothing.
+proof fn close_trail_is_kept(
+  junctions: [Junction],
+  scores: [BySlot],
+  first: Slot,
+  margin: Int,
+  count: Int,
+  layers: [List<Step>],
+  choices: [Choice],
+) {
+  require are_best_scores(junctions, scores),
+    are_layers(junctions, scores, first, margin, count, layers)
+  require choices.size < layers.size
+
+  spec depth = choices.size
+  claim if loss_so_far(junctions, scores, first, choices) is some(loss) and loss <= margin {
+    (any at in 0..layers[depth].size { trail(layers, depth, at) == choices })
+      or is_full(layers[depth], count, loss)
+  }
+
+  loss = loss_so_far(junctions, scores, first, choices) else return
+  if loss > margin { return }
+  if depth == 0 {
+    prove trail(layers, 0, 0) == choices
+    return
+  }
+
+  last = choices[depth - 1]
+  earlier = choices[..depth - 1]
+  junction = junctions[depth - 1]
+  here = scores[depth - 1]
+  next = scores[depth]
+  close_trail_is_kept(junctions, scores, first, margin, count, layers, earlier)
+  no_choice_gains(junction, here, next, slot_reached(first, earlier), last)
+  prove loss_so_far(junctions, scores, first, earlier) is some(before) and before <= loss
+  prove is_layer_after(layers[depth - 1], junction, here, next, layers[depth])
+  prove drops_only_the_worst(layers[depth - 1], junction, here, next, margin, count, layers[depth])
+  prove is_layer(layers[depth], margin, count)
+  if range_list(0, layers[depth - 1].size)
+        .first_where(at => trail(layers, depth - 1, at) == earlier)
+      is some(parent) {
+    trail_has_its_loss(junctions, scores, first, margin, count, layers, depth - 1, parent)
+    prove loss_after(layers[depth - 1][parent], junction, here, next, last) == loss
+    prove has_step(layers[depth], parent, last) or is_full(layers[depth], count, loss)
+    if layers[depth].find_where(step => step.parent == parent and step.choice == last)
+        is some(found) {
+      prove trail(layers, depth, found) == choices
+    }
+  } else {
+    prove is_full(layers[depth - 1], count, loss)
+    prove is_full(layers[depth], count, loss)
+  }
+}
+
+spec fn loss_so_far(
+  junctions: [Junction],
+  scores: [BySlot],
+  first: Slot,
+  choices: [Choice],
+) -> Int? {
+  (try scores.first())[Int(first)]
+    - (try points_so_far(junctions, first, choices))
+    - (try scores.get(choices.size))[Int(slot_reached(first, choices))]
 }
