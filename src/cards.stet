@@ -40,6 +40,7 @@ pub type Card {
 }
   claim guesses.are_depths_of(@chars, @guess_depths)
   claim are_between_words(@chars, @marks, @end)
+  claim have_words_between(@chars, @marks)
   claim has_no_words(@chars, @end, @chars.size) and not is_mid_word(@chars, @end)
 
 // Whether the marks are in order, are over by `end`, and neither hold nor break any word.
@@ -49,6 +50,14 @@ spec fn are_between_words(chars: [Char], marks: [Mark], end: Int) -> Bool {
       and has_no_words(chars, mark.start, mark.end)
       and not is_mid_word(chars, mark.start)
       and not is_mid_word(chars, mark.end)
+  }
+}
+
+// So cutting at one mark never gives the same words as cutting at another.
+spec fn have_words_between(chars: [Char], marks: [Mark]) -> Bool {
+  every at in 1..marks.size {
+    marks[at - 1].end < marks[at].start <= chars.size
+      and not has_no_words(chars, marks[at - 1].end, marks[at].start)
   }
 }
 
@@ -163,11 +172,16 @@ fn widen(sign: Sign, gap: [Char], depths: [Int]) -> (Size, Size) {
 fn find_marks(chars: [Char], card_words: [Word], guess_depths: [Int]) -> List<Mark> {
   proved require words.are_apart(chars, card_words)
   claim are_between_words(chars, result, card_words.last()?.end else 0)
+  claim have_words_between(chars, result)
 
   aside_depths = nesting.aside_depths(chars)
   var marks = List<Mark>()
   for next_word in 1..card_words.size {
     invariant are_between_words(chars, marks, card_words.get(next_word - 1)?.end else 0)
+    invariant have_words_between(chars, marks)
+    invariant if marks.last() is some(last) {
+      last.end <= (card_words.get(next_word - 1)?.start else 0)
+    }
 
     previous = card_words[next_word - 1]
     gap = chars[previous.end..card_words[next_word].start]

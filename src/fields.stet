@@ -1,7 +1,7 @@
 // Cuts a card into labeled fields, at the marks that were chosen.
 import ./cards { Card }
 import ./guesses { bracketing, bracketing_on_card, brackets_pair_up, open_brackets }
-import ./meaning { words_in }
+import ./meaning { words_before, words_in }
 import ./order { Slot }
 import ./scoring { Choice }
 import ./words
@@ -49,6 +49,55 @@ pub spec fn close_their_brackets(fields: [Field]) -> Bool {
   every field in fields { open_brackets(field.chars) == 0 }
 }
 
+// The field that starts after this many words, where `next` is the one that follows all of
+// `fields`.
+pub spec fn slot_starting(fields: [Field], next: Slot, word_count: Int) -> Slot? {
+  last = fields.last() else return none
+  if words_in_all(fields).size == word_count { return next }
+  slot_starting(fields[..fields.size - 1], last.slot, word_count)
+}
+
+// Whether these are the fields of a division: one starts at each mark that's cut, with the label
+// that was chosen there, and none starts at a mark that's kept.
+pub spec fn are_cut_as(fields: [Field], card: Card, choices: [Choice]) -> Bool {
+  last = fields.last() else return false
+  choices.size == card.marks.size
+    and are_cut_so_far(fields[..fields.size - 1], last.slot, card, choices)
+}
+
+pub spec fn are_cut_so_far(fields: [Field], next: Slot, card: Card, choices: [Choice]) -> Bool {
+  choices.size <= card.marks.size
+    and fields.size == choices.count(choice => choice is :cut(_))
+    and every at, choice in choices {
+      slot_starting(fields, next, words_before(card.chars, card.marks[at].start))
+        == if choice is :cut(to) { some(to) } else { none }
+    }
+}
+
+proof fn none_starts_later(fields: [Field], next: Slot, word_count: Int) {
+  require word_count > words_in_all(fields).size
+  claim slot_starting(fields, next, word_count) is none
+
+  if fields.last() is some(last) {
+    none_starts_later(fields[..fields.size - 1], last.slot, word_count)
+  }
+}
+
+proof fn marks_have_own_counts(card: Card, at: Int) {
+  require 0 <= at < card.marks.size
+  claim words_before(card.chars, card.marks[at].end)
+    == words_before(card.chars, card.marks[at].start)
+  claim every earlier in card.marks[..at] {
+    words_before(card.chars, earlier.start) < words_before(card.chars, card.marks[at].start)
+  }
+
+  meaning.words_before_grows(card.chars, card.marks[at].start, card.marks[at].end)
+  if at > 0 {
+    marks_have_own_counts(card, at - 1)
+    meaning.words_before_grows(card.chars, card.marks[at - 1].end, card.marks[at].start)
+  }
+}
+
 pub fn cut(card: Card, first: Slot, choices: [Choice]) -> List<Field> {
   require choices.size == card.marks.size
 
@@ -56,6 +105,7 @@ pub fn cut(card: Card, first: Slot, choices: [Choice]) -> List<Field> {
   claim words_in_all(result) == words_in(card.chars)
   claim bracketing_in_all(result) == bracketing(card.chars, 0, 0)
   claim if brackets_pair_up(card.chars) { close_their_brackets(result) }
+  claim are_cut_as(result, card, choices) and result[0].slot == first
 
   var fields = List<Field>(), slot = first, start = 0
   for at, mark in card.marks {
@@ -63,6 +113,18 @@ pub fn cut(card: Card, first: Slot, choices: [Choice]) -> List<Field> {
     invariant words_in_all(fields) == words_in(card.chars[..start])
     invariant bracketing_in_all(fields) == bracketing_on_card(card.chars, 0, start)
     invariant if brackets_pair_up(card.chars) { close_their_brackets(fields) }
+    invariant (fields.first()?.slot else slot) == first
+      and are_cut_so_far(fields, slot, card, choices[..at])
+    invariant fields.is_empty() or any done in 0..at {
+      words_in_all(fields).size == words_before(card.chars, card.marks[done].start)
+    }
+
+    proof marks_have_own_counts(card, at)
+    prove slot_starting(fields, slot, words_before(card.chars, mark.start)) is none by {
+      if not fields.is_empty() {
+        none_starts_later(fields, slot, words_before(card.chars, mark.start))
+      }
+    }
 
     :cut(next) = choices[at] else continue
     proof meaning.words_up_to_next(card.chars, start, mark.start, mark.end)

@@ -43,3 +43,16 @@ pub proof fn words_up_to_next(chars: [Char], start: Int, end: Int, next: Int) {
   require not is_mid_word(chars, start), not is_mid_word(chars, end)
   claim words_in(chars[..next]) == words_in(chars[..start]) + words_in(chars[start..end])
 }
+
+// How many words have started before this place.
+pub spec fn words_before(chars: [Char], at: Int) -> Int {
+  if 0 <= at <= chars.size { words_in(chars[..at]).size } else { 0 }
+}
+
+pub proof fn words_before_grows(chars: [Char], start: Int, end: Int) {
+  require 0 <= start <= end <= chars.size, not is_mid_word(chars, start)
+  claim words_before(chars, start) <= words_before(chars, end)
+  claim (words_before(chars, start) == words_before(chars, end)) == has_no_words(chars, start, end)
+
+  if start < end { words_before_grows(chars, start, end - 1) }
+}

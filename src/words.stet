@@ -1,7 +1,7 @@
 // Finds a card's words: the runs of characters between spaces, brackets and the marks that might
 // separate fields.
 import unicode
-import ./meaning { has_no_words }
+import ./meaning { has_no_words, is_word_char }
 
 pub fn is_dash(char: Char) -> Bool { char is '-' | '‐' | '–' | '—' | '―' }
 
@@ -50,9 +50,13 @@ fn Word.new(chars: [Char], start: Size, end: Size) -> Word {
 
 // Whether these words are in order, with only punctuation between them.
 pub spec fn are_apart(chars: [Char], words: [Word]) -> Bool {
-  (every word in words { word.start < word.end <= chars.size }) and every at in 1..words.size {
-    words[at - 1].end < words[at].start and has_no_words(chars, words[at - 1].end, words[at].start)
-  }
+  (every word in words {
+    word.start < word.end <= chars.size and is_word_char(chars[word.start])
+  })
+    and every at in 1..words.size {
+      words[at - 1].end < words[at].start
+        and has_no_words(chars, words[at - 1].end, words[at].start)
+    }
 }
 
 pub fn find(chars: [Char]) -> List<Word> {
@@ -62,6 +66,7 @@ pub fn find(chars: [Char]) -> List<Word> {
   var words = List<Word>(), start = 0
   for at, char in chars {
     invariant start <= at and are_apart(chars, words)
+    invariant if start < at { is_word_char(chars[start]) }
     invariant if words.last() is some(last) {
       last.end < start and has_no_words(chars, last.end, start)
     }
