@@ -74,6 +74,37 @@ pub spec fn are_cut_so_far(fields: [Field], next: Slot, card: Card, choices: [Ch
     }
 }
 
+// Whether a reader would see the same labels and characters.
+pub spec fn look_alike(one: [Field], other: [Field]) -> Bool {
+  one.size == other.size and every at, field in one {
+    field.slot.label == other[at].slot.label and field.chars == other[at].chars
+  }
+}
+
+pub proof fn alike_fields_start_alike(
+  one: [Field],
+  one_next: Slot,
+  other: [Field],
+  other_next: Slot,
+  word_count: Int,
+) {
+  require look_alike(one, other), one_next.label == other_next.label
+  claim words_in_all(one) == words_in_all(other)
+  claim slot_starting(one, one_next, word_count)?.label
+    == slot_starting(other, other_next, word_count)?.label
+
+  if one.size > 0 {
+    last = one.size - 1
+    alike_fields_start_alike(
+      one[..last],
+      one[last].slot,
+      other[..last],
+      other[last].slot,
+      word_count,
+    )
+  }
+}
+
 proof fn none_starts_later(fields: [Field], next: Slot, word_count: Int) {
   require word_count > words_in_all(fields).size
   claim slot_starting(fields, next, word_count) is none

@@ -6,6 +6,7 @@ import ./meaning { words_in }
 import ./order { Slot }
 import ./scoring { Choice, Junction }
 import ./search
+import ./totals { score_of }
 
 pub data Division { score: Int, fields: List<Field> }
 
@@ -79,7 +80,60 @@ fn doubts_about(
   })
 }
 
+// The score of any way to divide the card, or none if that way isn't allowed.
+spec fn score(card: Card, junctions: [Junction], choices: [Choice]) -> Int? {
+  score_of(junctions, first_slot(card), choices)
+}
+
 pub fn read(text: Str, limit: Limit) -> Reading {
+  spec typed = Card(text)
+  spec marks = scoring.junctions(typed)
+  claim 0 < result.divisions.size <= limit
+
+  // Each division that's shown is one that's allowed, and has its true score.
+  claim every division in result.divisions {
+    any choices: List<Choice> {
+      fields.are_cut_as(division.fields, typed, choices)
+        and score(typed, marks, choices) == division.score
+    }
+  }
+
+  // No way to divide the card scores more than the record.
+  claim every rival: List<Choice> {
+    if score(typed, marks, rival) is some(points) { points <= result.divisions[0].score }
+  }
+
+  // If any two ways share the best score, the card is listed as a tie, and two such are shown.
+  claim every one: List<Choice> {
+    every other: List<Choice> {
+      if one != other
+          and score(typed, marks, one) == result.divisions[0].score
+          and score(typed, marks, other) == result.divisions[0].score {
+        result.doubts.has(:tie) and result.divisions.get(1)?.score == result.divisions[0].score
+      }
+    }
+  }
+
+  // A way that's within 2 points is shown, unless the limit is used up by others as good.
+  claim every rival: List<Choice> {
+    if score(typed, marks, rival) is some(points) and points >= result.divisions[0].score - 2 {
+      (any division in result.divisions { fields.are_cut_as(division.fields, typed, rival) })
+        or (result.has_more
+          and result.divisions.size == limit
+          and points <= result.divisions[limit - 1].score)
+    }
+  }
+
+  // A card with a second division is on the list, where it can be seen.
+  claim if result.divisions.size > 1 { result.doubts.has(:tie) or result.doubts.has(:close_call) }
+
+  // No two of the divisions that are shown have the same labels and words.
+  claim every later, division in result.divisions {
+    every other in result.divisions[..later] {
+      not fields.look_alike(other.fields, division.fields)
+    }
+  }
+
   // In every division that's shown, each word is in exactly one field or remainder.
   claim every division in result.divisions {
     fields.words_in_all(division.fields) == words_in(text.char_list())
@@ -111,7 +165,66 @@ pub fn read(text: Str, limit: Limit) -> Reading {
     Division { score: path.score, fields: fields.cut(card, first, path.choices) }
   })
 
+  prove every at, division in divisions {
+    division.score == paths[at].score
+      and fields.are_cut_as(division.fields, card, paths[at].choices)
+  }
+
+  prove every later in 0..divisions.size {
+    every at in 0..later {
+      not fields.look_alike(divisions[at].fields, divisions[later].fields)
+    }
+  } by {
+    different_cuts_look_different(
+      card,
+      junctions,
+      first,
+      paths[at].choices,
+      paths[later].choices,
+      divisions[at].fields,
+      divisions[later].fields,
+    )
+  }
+
+  prove if divisions.get(1)?.score != divisions[0].score {
+    every rival: List<Choice> {
+      if score(card, junctions, rival) == paths[0].score { rival == paths[0].choices }
+    }
+  } by {
+    prove every path in paths[1..] { path.score < paths[0].score }
+  }
+
   is_separator_kept = keeps_a_separator(junctions, first, paths[0].choices)
   doubts = doubts_about(divisions, is_separator_kept, has_stray_bracket(card))
   Reading { divisions, has_more: paths.size > limit, doubts }
+}
+
+// At the first mark where they differ, only one has a field, or their fields have different labels.
+proof fn different_cuts_look_different(
+  card: Card,
+  junctions: [Junction],
+  first: Slot,
+  one: [Choice],
+  other: [Choice],
+  one_fields: [Field],
+  other_fields: [Field],
+) {
+  require one != other,
+    score_of(junctions, first, one) is not none,
+    score_of(junctions, first, other) is not none
+  require fields.are_cut_as(one_fields, card, one), fields.are_cut_as(other_fields, card, other)
+  claim not fields.look_alike(one_fields, other_fields)
+
+  totals.some_label_differs(junctions, first, one, other)
+  if not fields.look_alike(one_fields, other_fields) { return }
+  last = one_fields.size - 1
+  prove every at in 0..one.size { totals.label_of(one[at]) == totals.label_of(other[at]) } by {
+    fields.alike_fields_start_alike(
+      one_fields[..last],
+      one_fields[last].slot,
+      other_fields[..last],
+      other_fields[last].slot,
+      meaning.words_before(card.chars, card.marks[at].start),
+    )
+  }
 }

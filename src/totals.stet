@@ -23,3 +23,27 @@ pub spec fn score_of(junctions: [Junction], first: Slot, choices: [Choice]) -> I
   if choices.size != junctions.size { return none }
   (try points_so_far(junctions, first, choices)) + scoring.closing(slot_reached(first, choices))
 }
+
+pub spec fn label_of(choice: Choice) -> Str? {
+  if choice is :cut(to) { to.label } else { none }
+}
+
+// Several slots are labeled "remainder", but only one of them is allowed at a time.
+pub proof fn some_label_differs(
+  junctions: [Junction],
+  first: Slot,
+  one: [Choice],
+  other: [Choice],
+) {
+  require one.size == other.size, one != other
+  require points_so_far(junctions, first, one) is not none,
+    points_so_far(junctions, first, other) is not none
+  claim any at in 0..one.size { label_of(one[at]) != label_of(other[at]) }
+
+  last = one.size - 1
+  if one[..last] != other[..last] {
+    some_label_differs(junctions, first, one[..last], other[..last])
+  } else {
+    prove label_of(one[last]) != label_of(other[last])
+  }
+}
