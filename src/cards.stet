@@ -40,6 +40,7 @@ pub type Card {
 }
   claim guesses.are_depths_of(@chars, @guess_depths)
   claim are_between_words(@chars, @marks, @end)
+  claim @words.is_empty() == has_no_words(@chars, 0, @chars.size)
   claim have_words_between(@chars, @marks)
   claim has_no_words(@chars, @end, @chars.size) and not is_mid_word(@chars, @end)
 

@@ -4,6 +4,7 @@ import ./guesses { bracketing, bracketing_on_card, brackets_pair_up, open_bracke
 import ./meaning { words_before, words_in }
 import ./order { Slot }
 import ./scoring { Choice }
+import ./totals { slots_of }
 import ./words
 
 pub data Field { slot: Slot, chars: List<Char> }
@@ -35,6 +36,8 @@ fn excerpt(card: Card, start: Size, end: Size) -> List<Char> {
 
   opening + card.chars[start..end] + closing
 }
+
+pub spec fn slots_in(fields: [Field]) -> [Slot] { fields.map(field => field.slot) }
 
 pub spec fn words_in_all(fields: [Field]) -> [List<Char>] {
   fields.flat_map(field => words_in(field.chars))
@@ -136,7 +139,8 @@ pub fn cut(card: Card, first: Slot, choices: [Choice]) -> List<Field> {
   claim words_in_all(result) == words_in(card.chars)
   claim bracketing_in_all(result) == bracketing(card.chars, 0, 0)
   claim if brackets_pair_up(card.chars) { close_their_brackets(result) }
-  claim are_cut_as(result, card, choices) and result[0].slot == first
+  claim are_cut_as(result, card, choices)
+  claim slots_in(result) == slots_of(first, choices)
 
   var fields = List<Field>(), slot = first, start = 0
   for at, mark in card.marks {
@@ -144,8 +148,8 @@ pub fn cut(card: Card, first: Slot, choices: [Choice]) -> List<Field> {
     invariant words_in_all(fields) == words_in(card.chars[..start])
     invariant bracketing_in_all(fields) == bracketing_on_card(card.chars, 0, start)
     invariant if brackets_pair_up(card.chars) { close_their_brackets(fields) }
-    invariant (fields.first()?.slot else slot) == first
-      and are_cut_so_far(fields, slot, card, choices[..at])
+    invariant slots_in(fields) + [slot] == slots_of(first, choices[..at])
+    invariant are_cut_so_far(fields, slot, card, choices[..at])
     invariant fields.is_empty() or any done in 0..at {
       words_in_all(fields).size == words_before(card.chars, card.marks[done].start)
     }

@@ -50,10 +50,60 @@ table follows_in_area(from: Slot, kind: Kind, to: Slot) -> Bool {
   _                                      | _                                  | _                    => false
 }
 
+// Where a field stands in the conventional order. This is for claims, and is written apart from the
+// areas and the table above. Fields of one rank can take turns, as in "London : Dent ; Paris :
+// Plon".
+spec fn rank(slot: Slot) -> Int {
+  match slot {
+    :title | :parallel_title | :subtitle | :contributor => 1
+    :after_title => 2
+    :edition => 3
+    :edition_contributor => 4
+    :after_edition => 5
+    :place | :publisher => 6
+    :date => 7
+    :after_publication => 8
+    :physical => 9
+    :after_physical => 10
+    :series => 11
+    :after_series => 12
+    :note | :isbn | :after_notes => 13
+  }
+}
+
+spec fn can_come_later(earlier: Slot, later: Slot) -> Bool {
+  rank(earlier) <= rank(later)
+    and not (earlier == later and later is :edition | :date | :physical | :series)
+}
+
+pub spec fn can_come_next(from: Slot, to: Slot) -> Bool {
+  can_come_later(from, to) and match to {
+    :title | :subtitle => from is :title | :parallel_title | :subtitle
+    :edition_contributor => from is :edition | :edition_contributor
+    else => true
+  }
+}
+
+pub spec fn is_conventional(slots: [Slot]) -> Bool {
+  (every at in 1..slots.size { can_come_next(slots[at - 1], slots[at]) })
+    and every at, later in slots {
+      every earlier in slots[..at] { can_come_later(earlier, later) }
+    }
+}
+
+pub proof fn stays_conventional(slots: [Slot], next: Slot) {
+  require is_conventional(slots), slots.last() is some(last) and can_come_next(last, next)
+  claim is_conventional(slots + [next])
+}
+
 // Whether a mark of this kind can end the field `from` and start the field `to`.
 pub fn can_follow(from: Slot, kind: Kind, to: Slot) -> Bool {
   // A description never goes back to an earlier area.
-  claim if result { Int(from.area) <= Int(to.area) }
+  claim if result { Int(from.area) <= Int(to.area) and can_come_next(from, to) }
+
+  // Only a colon introduces a subtitle, and only a slash the first contributor.
+  claim if result and to is :subtitle { kind is :colon }
+  claim if result and to is :contributor and from is not :contributor { kind is :slash }
 
   if follows_in_area(from, kind, to) { return true }
   if kind is :comma and to is :edition { return from.area is :title }

@@ -2,7 +2,7 @@
 import ./cards { Card }
 import ./fields { Field }
 import ./guesses { bracketing, brackets_pair_up }
-import ./meaning { words_in }
+import ./meaning { has_no_words, words_in }
 import ./order { Slot }
 import ./scoring { Choice, Junction }
 import ./search
@@ -134,6 +134,15 @@ pub fn read(text: Str, limit: Limit) -> Reading {
     }
   }
 
+  // Its fields are in the conventional order, and start with the title if the card has any words.
+  claim every division in result.divisions {
+    order.is_conventional(fields.slots_in(division.fields))
+  }
+
+  claim if not has_no_words(text.char_list(), 0, text.char_list().size) {
+    every division in result.divisions { division.fields[0].slot is :title }
+  }
+
   // In every division that's shown, each word is in exactly one field or remainder.
   claim every division in result.divisions {
     fields.words_in_all(division.fields) == words_in(text.char_list())
@@ -192,6 +201,12 @@ pub fn read(text: Str, limit: Limit) -> Reading {
     }
   } by {
     prove every path in paths[1..] { path.score < paths[0].score }
+  }
+
+  prove every at, division in divisions {
+    order.is_conventional(fields.slots_in(division.fields))
+  } by {
+    totals.allowed_is_conventional(junctions, first, paths[at].choices)
   }
 
   is_separator_kept = keeps_a_separator(junctions, first, paths[0].choices)

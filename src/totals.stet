@@ -47,3 +47,21 @@ pub proof fn some_label_differs(
     prove label_of(one[last]) != label_of(other[last])
   }
 }
+
+// The fields that these choices make, in order.
+pub spec fn slots_of(first: Slot, choices: [Choice]) -> [Slot] {
+  claim result.first() == first and result.last() == slot_reached(first, choices)
+
+  last = choices.last() else return [first]
+  slots_of(first, choices[..choices.size - 1]) + if last is :cut(to) { [to] } else { [] }
+}
+
+pub proof fn allowed_is_conventional(junctions: [Junction], first: Slot, choices: [Choice]) {
+  require points_so_far(junctions, first, choices) is not none
+  claim order.is_conventional(slots_of(first, choices))
+
+  last = choices.last() else return
+  earlier = choices[..choices.size - 1]
+  allowed_is_conventional(junctions, first, earlier)
+  if last is :cut(to) { order.stays_conventional(slots_of(first, earlier), to) }
+}

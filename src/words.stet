@@ -61,12 +61,14 @@ pub spec fn are_apart(chars: [Char], words: [Word]) -> Bool {
 
 pub fn find(chars: [Char]) -> List<Word> {
   claim are_apart(chars, result)
+  claim result.is_empty() == has_no_words(chars, 0, chars.size)
   claim if result.last() is some(last) { has_no_words(chars, last.end, chars.size) }
 
   var words = List<Word>(), start = 0
   for at, char in chars {
     invariant start <= at and are_apart(chars, words)
     invariant if start < at { is_word_char(chars[start]) }
+    invariant if words.is_empty() { has_no_words(chars, 0, start) }
     invariant if words.last() is some(last) {
       last.end < start and has_no_words(chars, last.end, start)
     }
