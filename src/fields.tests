@@ -1,4 +1,4 @@
-import ./samples { Joint, Phrase, card_text }
+import ./samples { Joint, Phrase, card_text, words_and_guesses }
 
 // Cuts at the marks that are picked. Those past the end of `picks` are all cut.
 fn pieces(text: Str, picks: [Bool] = []) -> List<Text> {
@@ -16,25 +16,6 @@ expect pieces("[S.l. : s.n.], 1923", [false, true, false]) == ["[S.l.]", "[s.n.]
 expect pieces("[London : Penguin, 1987]") == ["[London]", "[Penguin]", "[1987]"]
 expect pieces("[London :] Penguin [, 1987]") == ["[London]", "Penguin", "[1987]"]
 expect pieces("[London : Penguin") == ["[London", "Penguin"]
-
-// Each word, and whether a pair of brackets is around it.
-fn words_and_guesses(text: Str) -> List<(Text, Bool)> {
-  var found = List<(Text, Bool)>(), open = List<Int>(), word = ""
-  for char in "{text} ".chars {
-    if not " :/;=,.[]-‐–—―".char_list().has(char) {
-      word.push_char(char)
-      continue
-    }
-
-    if not word.is_empty() { found.push((replace(edit word, ""), false)) }
-    if char == '[' { open.push(found.size) }
-    if char == ']' and open.pop() is some(first) {
-      for at in first..found.size { found[at].1 = true }
-    }
-  }
-
-  found
-}
 
 fn expect_words_and_guesses_kept(text: Str, picks: [Bool]) {
   expect pieces(text, picks).flat_map(piece => words_and_guesses(piece)) == words_and_guesses(text)

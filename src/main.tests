@@ -2,6 +2,9 @@
 import server/scenarios {
   CommandResult, check_all_or_nothing, read_file, run_command, start_command, write_file,
 }
+import unicode
+import ./printout { Line, Record, Review, spelled_out }
+import ./samples { Joint, Phrase, card_text, words_and_guesses }
 
 const emma = "Emma/Jane Austen.--\n[London:Dent],1906.\n"
 const victor = "\n\nVictor/Victoria. — London:Dent, 1982.\n"
@@ -142,4 +145,100 @@ test "a reader that goes away ends the tool with 141" with scenarios {
     process.close_output()
     expect process.wait_for_exit(1m) == 141
   })
+}
+
+fn words_printed(lines: [Line]) -> List<(Text, Bool)> {
+  lines.flat_map(line => words_and_guesses(line.text))
+}
+
+fn lines_of(division: reading.Division) -> List<Line> {
+  division.fields.map(field => Line { label: field.slot.label, text: spelled_out(field.text()) })
+}
+
+// Checks a card's record and its entry in the list against the card, and against its reading.
+fn expect_card_printed(card: Str, limit: reading.Limit, record: Record, entry: Review?) {
+  found = reading.read(card, limit)
+  typed_words = words_and_guesses(spelled_out(card))
+  expect words_printed(record.lines) == typed_words
+  expect record.lines == lines_of(found.divisions[0])
+  expect record.is_doubtful == (entry is not none)
+  expect record.is_doubtful == (not found.doubts.is_empty())
+  if found.divisions.size > 1 or record.lines.any(line => line.label == "remainder") {
+    expect record.is_doubtful
+  }
+
+  review = entry else return
+  expect review.card == spelled_out(card) and review.has_more == found.has_more
+  expect review.doubts == found.doubts.map(doubt => "{doubt.message}")
+  expect review.divisions.map(division => (division.score, division.lines))
+    == found.divisions.map(division => (division.score, lines_of(division)))
+
+  for division in review.divisions {
+    expect words_printed(division.lines) == typed_words
+    expect review.divisions.count(other => other.lines == division.lines) == 1
+  }
+
+  expect review.doubts.has("the best divisions score equally")
+    == (review.divisions.get(1)?.score == review.divisions[0].score)
+}
+
+// Deals the cards into the files a and b, and returns where each one starts.
+fn write_cards(cards: [Text]) -> List<Text> {
+  half = cards.size / 2
+  write_file("a", cards[..half].join("\n\n"))
+  write_file("b", cards[half..].join("\n\n"))
+  List.filled_by(cards.size, at => if at < half {
+    "a:{2 * at + 1}"
+  } else {
+    "b:{2 * (at - half) + 1}"
+  })
+}
+
+fn expect_cards_printed(cards: [Text], limit: reading.Limit) {
+  sources = write_cards(cards)
+  output = run_command("a b --divisions {limit}")
+  expect output.exit_code == 0
+  printed = printout.parse(output.stdout)
+  expect printed.records.map(record => record.source) == sources
+  expect printed.reviews.map(review => review.source)
+    == printed.records.filter(record => record.is_doubtful).map(record => record.source)
+  expect printed.heading == "Doubtful cards: {printed.reviews.size} of {cards.size}"
+  for at, record in printed.records {
+    expect_card_printed(
+      cards[at],
+      limit,
+      record,
+      printed.reviews.first_where(review => review.source == record.source),
+    )
+  }
+
+  records_alone = run_command("a b --divisions {limit} --review list").stdout
+  expect records_alone + (read_file("list") else "") == output.stdout
+}
+
+type DrawnCards = List<(Phrase, List<(Joint, Phrase)>)> where it.size <= 4
+type SmallLimit = u32 where 2 <= it <= 20
+
+test "drawn cards read back from the records and the list" (drawn: DrawnCards, limit: SmallLimit)
+    with scenarios {
+  with_tool(() => expect_cards_printed(drawn.map(((first, rest)) => card_text(first, rest)), limit))
+}
+
+test "so does any text, on a card that has a tie" (text: Text) with scenarios {
+  card = unicode.words("Dune: Messiah. -- {text}").join(" ")
+  with_tool(() => expect_cards_printed([card], 2))
+}
+
+test "so do ties, remainders, strays and cards that look like output" with scenarios {
+  cards: List<Text> = [
+    "Emma / Jane Austen. -- London : Dent, 1906.",
+    "Dune: Messiah: Part Two/Herbert. -- [London : Dent], 1906. -- Gift of Mrs. Elton",
+    "Emma [a novel / Jane Austen. -- [London : Dent], 1906.",
+    "Em\u{1b}ma: Em\u{9b}ma",
+    "Doubtful cards: 0 of 0",
+    "-----",
+    "Dune" + ": Dune".repeat(5),
+  ]
+
+  with_tool(() => expect_cards_printed(cards, each(2, 3, 16, 100)))
 }

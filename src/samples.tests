@@ -1,4 +1,4 @@
-// The pieces that generated cards are made of.
+// The pieces that generated cards are made of, and a plain way to find a card's words.
 
 pub table Phrase | text: Str {
   title          | "Emma"
@@ -38,4 +38,23 @@ pub table Joint | text: Str {
 
 pub fn card_text(first: Phrase, rest: [(Joint, Phrase)]) -> Text {
   first.text + rest.map(((joint, phrase)) => joint.text + phrase.text).join("")
+}
+
+// Each word, and whether a pair of brackets is around it.
+pub fn words_and_guesses(text: Str) -> List<(Text, Bool)> {
+  var found = List<(Text, Bool)>(), open = List<Int>(), word = ""
+  for char in "{text} ".chars {
+    if not " :/;=,.[]-‐–—―".char_list().has(char) {
+      word.push_char(char)
+      continue
+    }
+
+    if not word.is_empty() { found.push((replace(edit word, ""), false)) }
+    if char == '[' { open.push(found.size) }
+    if char == ']' and open.pop() is some(first) {
+      for at in first..found.size { found[at].1 = true }
+    }
+  }
+
+  found
 }
