@@ -155,6 +155,11 @@ fn lines_of(division: reading.Division) -> List<Line> {
   division.fields.map(field => Line { label: field.slot.label, text: spelled_out(field.text()) })
 }
 
+// Each line, with the number of words that come before it.
+fn placed(lines: [Line]) -> List<(Int, Line)> {
+  List.filled_by(lines.size, at => (words_printed(lines[..at]).size, lines[at]))
+}
+
 // Checks a card's record and its entry in the list against the card, and against its reading.
 fn expect_card_printed(card: Str, limit: reading.Limit, record: Record, entry: Review?) {
   found = reading.read(card, limit)
@@ -173,9 +178,13 @@ fn expect_card_printed(card: Str, limit: reading.Limit, record: Record, entry: R
   expect review.divisions.map(division => (division.score, division.lines))
     == found.divisions.map(division => (division.score, lines_of(division)))
 
+  places = review.divisions.map(division => placed(division.lines))
   for division in review.divisions {
     expect words_printed(division.lines) == typed_words
     expect review.divisions.count(other => other.lines == division.lines) == 1
+    expect division.stars
+      == placed(division.lines).map(line => not places.all(other => other.has(line)))
+    expect division.stars.has(true) == (review.divisions.size > 1)
   }
 
   expect review.doubts.has("the best divisions score equally")
@@ -237,6 +246,8 @@ test "so do ties, remainders, strays and cards that look like output" with scena
     "Em\u{1b}ma: Em\u{9b}ma",
     "Doubtful cards: 0 of 0",
     "-----",
+    "30 p. / a novel.-30 p. / by Émile ; a novel. — 2nd ed.",
+    "Songs: Two ; Songs : Two ; Songs: Two",
     "Dune" + ": Dune".repeat(5),
   ]
 

@@ -2,6 +2,7 @@
 import ./fields { Field }
 import ./paragraphs { Paragraph }
 import ./reading { Division, Reading }
+import ./words
 
 // A card, where it came from, and what was made of it.
 pub data Entry { file: Str, card: read Paragraph, reading: Reading }
@@ -32,12 +33,23 @@ pub fn record(entry: Entry) -> Text {
   text + "\n"
 }
 
-fn lines_in_all(divisions: [Division]) -> Set<Text> {
-  var common = Set.of(divisions[0].fields.map(field_line))
-  for division in divisions[1..] {
-    common = common.intersection(Set.of(division.fields.map(field_line)))
+// A card can say the same thing twice, so divisions agree on a field only if it's in the same
+// place.
+data PlacedLine { word_chars_before: Int, text: Text }
+
+fn placed_lines(division: Division) -> List<PlacedLine> {
+  var lines = List<PlacedLine>(), word_chars_before = 0
+  for field in division.fields {
+    lines.push(PlacedLine { word_chars_before, text: field_line(field) })
+    word_chars_before += field.chars.count(char => not words.is_punctuation(char))
   }
 
+  lines
+}
+
+fn lines_in_all(divisions: [Division]) -> Set<PlacedLine> {
+  var common = Set.of(placed_lines(divisions[0]))
+  for division in divisions[1..] { common = common.intersection(Set.of(placed_lines(division))) }
   common
 }
 
@@ -53,8 +65,8 @@ pub fn review(entry: Entry) -> Text {
   agreed = lines_in_all(entry.reading.divisions)
   for at, division in entry.reading.divisions {
     text.add("  division {at + 1}, score {division.score}\n")
-    for line in division.fields.map(field_line) {
-      text.add(if agreed.has(line) { "    {line}" } else { "  * {line}" })
+    for line in placed_lines(division) {
+      text.add(if agreed.has(line) { "    {line.text}" } else { "  * {line.text}" })
     }
   }
 
