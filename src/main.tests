@@ -2,6 +2,7 @@
 import server/scenarios {
   CommandResult, check_all_or_nothing, read_file, run_command, start_command, write_file,
 }
+import json { Json }
 import unicode
 import ./printout { Line, Record, Review, spelled_out }
 import ./samples { Joint, Phrase, card_text, words_and_guesses }
@@ -203,6 +204,52 @@ fn write_cards(cards: [Text]) -> List<Text> {
   })
 }
 
+data JsonField { label: Text, text: Text }
+data JsonDivision { score: Int, fields: List<JsonField> }
+data JsonRecord { file: Text, line: Int, doubtful: Bool, fields: List<JsonField> }
+
+data JsonReview {
+  file: Text,
+  line: Int,
+  card: Text,
+  doubts: List<reading.Doubt>,
+  divisions: List<JsonDivision>,
+  more_divisions: Bool,
+}
+
+type JsonLine = record(JsonRecord) | review(JsonReview)
+
+JsonLine is Json { tag = :member("type") }
+
+fn as_lines(found: [JsonField]) -> List<Line> {
+  found.map(field => Line { label: field.label, text: spelled_out(field.text) })
+}
+
+fn expect_same_in_json(output: Str, printed: printout.Printout) {
+  lines = output.lines()
+  expect lines.size == printed.records.size + printed.reviews.size
+  for at, line in lines {
+    match json.try_decode<JsonLine>(line) else panic("can't read {line}") {
+      :record(record) => {
+        expect printed.records[at] == Record {
+          source: "{record.file}:{record.line}",
+          is_doubtful: record.doubtful,
+          lines: as_lines(record.fields),
+        }
+      }
+      :review(review) => {
+        text = printed.reviews[at - printed.records.size]
+        expect text.source == "{review.file}:{review.line}"
+          and text.card == spelled_out(review.card)
+        expect text.doubts == review.doubts.map(doubt => "{doubt.message}")
+        expect text.has_more == review.more_divisions
+        expect text.divisions.map(division => (division.score, division.lines))
+          == review.divisions.map(division => (division.score, as_lines(division.fields)))
+      }
+    }
+  }
+}
+
 fn expect_cards_printed(cards: [Text], limit: reading.Limit) {
   sources = write_cards(cards)
   output = run_command("a b --divisions {limit}")
@@ -223,6 +270,7 @@ fn expect_cards_printed(cards: [Text], limit: reading.Limit) {
 
   records_alone = run_command("a b --divisions {limit} --review list").stdout
   expect records_alone + (read_file("list") else "") == output.stdout
+  expect_same_in_json(run_command("a b --divisions {limit} --json").stdout, printed)
 }
 
 type DrawnCards = List<(Phrase, List<(Joint, Phrase)>)> where it.size <= 4
