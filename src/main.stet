@@ -25,6 +25,10 @@ data Failure { exit_code: u8, message: Text }
 const bad_input = 2
 const lost_output = 3
 
+// The doubtful list is the only file that's ever written.
+claim never uses files except [files.read, io.save_or_print]
+claim never uses io.save_or_print except [run]
+
 fn add_input(edit cards: Batch, name: Str, path: Path?) {
   contents = io.reader_or_stdin(path).read_all() catch e {
     fail Failure { exit_code: bad_input, message: "{e}" }
@@ -44,8 +48,18 @@ fn write(cards: Batch, review: Path?) {
   })
 }
 
+fn standard_input() -> Path { "/dev/stdin" }
+
 fn is_an_input(review: Path, files: [cli.File]) -> Bool {
-  if files.is_empty() { return io.is_same_file(review, "/dev/stdin") }
+  claim if succeeds and not result {
+    if files.is_empty() {
+      io.is_same_file(review, standard_input()) returned false
+    } else {
+      every file in files { io.is_same_file(review, file.path()) returned false }
+    }
+  }
+
+  if files.is_empty() { return io.is_same_file(review, standard_input()) }
   for file in files {
     if io.is_same_file(review, file.path()) { return true }
   }
@@ -54,6 +68,16 @@ fn is_an_input(review: Path, files: [cli.File]) -> Bool {
 }
 
 fn run(options: Options) {
+  // It's never saved over one of the files that the libraries sent.
+  claim before io.save_or_print(out, _) {
+    out is some(path)
+      and if options.files.is_empty() {
+        io.is_same_file(path, standard_input()) returned false
+      } else {
+        every file in options.files { io.is_same_file(path, file.path()) returned false }
+      }
+  }
+
   review = options.review?.path()
   if review is some(path) {
     is_clash = is_an_input(path, options.files) catch e {
