@@ -17,8 +17,29 @@ expect pieces("[London : Penguin, 1987]") == ["[London]", "[Penguin]", "[1987]"]
 expect pieces("[London :] Penguin [, 1987]") == ["[London]", "Penguin", "[1987]"]
 expect pieces("[London : Penguin") == ["[London", "Penguin"]
 
+// The brackets that have no partner.
+fn strays(text: Str) -> List<Char> {
+  var found = List<Char>()
+  for char in text.chars {
+    if char == ']' and found.last() == '[' {
+      _ = found.pop()
+    } else if char is '[' | ']' {
+      found.push(char)
+    }
+  }
+
+  found
+}
+
 fn expect_words_and_guesses_kept(text: Str, picks: [Bool]) {
-  expect pieces(text, picks).flat_map(piece => words_and_guesses(piece)) == words_and_guesses(text)
+  found = pieces(text, picks)
+  expect found.flat_map(piece => words_and_guesses(piece)) == words_and_guesses(text)
+  expect found.flat_map(piece => strays(piece)) == strays(text)
+
+  // The marks inside a field stay as they were typed, and brackets are added only at its ends.
+  for piece in found {
+    expect text.contains(piece.trim_start_chars("[").trim_end_chars("]"))
+  }
 }
 
 test "wherever a card is cut, its words stay whole, and guesses stay guesses" (

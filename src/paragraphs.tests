@@ -25,3 +25,29 @@ test "no word is lost, or joined to another" (typed: List<Typed>) {
   cards = split(file.bytes).map(paragraph => paragraph.text).join(" ")
   expect cards == file.words().list().join(" ")
 }
+
+table TypedLine | text: Str   | words: Str {
+  empty         | ""          | ""
+  blank         | " \t\u{a0}" | ""
+  mark          | "\u{feff}"  | ""
+  word          | "Emma"      | "Emma"
+  spaced        | " a  b- "   | "a b-"
+}
+
+test "each run of lines with words is one card, which knows its first line" (
+  lines: List<TypedLine>,
+) {
+  var expected = List<Paragraph>()
+  for at, line in lines {
+    if line.words.is_empty() { continue }
+    if at == 0 or lines[at - 1].words.is_empty() {
+      expected.push(Paragraph { line: at + 1, text: line.words })
+    } else {
+      expected[expected.size - 1].text.add(" {line.words}")
+    }
+  }
+
+  for newline in ["\n", "\r\n", "\r"] {
+    expect split(lines.map(line => line.text).join(newline).bytes) == expected
+  }
+}
