@@ -179,7 +179,6 @@ fn find_marks(chars: [Char], card_words: [Word], guess_depths: [Int]) -> List<Ma
   var marks = List<Mark>()
   for next_word in 1..card_words.size {
     invariant are_between_words(chars, marks, card_words.get(next_word - 1)?.end else 0)
-    invariant have_words_between(chars, marks)
     invariant if marks.last() is some(last) {
       last.end <= (card_words.get(next_word - 1)?.start else 0)
     }

@@ -31,7 +31,7 @@ fn excerpt(card: Card, start: Size, end: Size) -> List<Char> {
       and closing.size == open_brackets(card.chars[..end])
   } by {
     guesses.depth_with_no_strays(card.chars, start)
-    guesses.depth_with_no_strays(card.chars, end)
+    guesses.depth_with_no_strays(card.chars, end)  // The same goes for the other end.
   }
 
   opening + card.chars[start..end] + closing

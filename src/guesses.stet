@@ -125,9 +125,6 @@ proof fn bracketing_in_two(chars: [Char], middle: Int, end: Int) {
   claim bracketing_on_card(chars, 0, end)
     == bracketing_on_card(chars, 0, middle) + bracketing_on_card(chars, middle, end)
 
-  prove chars[middle..] == chars[middle..end] + chars[end..]
-  prove chars[..end] == chars[..middle] + chars[middle..end]
-
   waiting_of_join(chars[middle..end], chars[end..], 0, 0)
   bracketing_of_join(chars[..middle], chars[middle..end], 0, unopened(chars[end..], 0))
 }
@@ -138,7 +135,7 @@ pub proof fn bracketing_up_to_next(chars: [Char], start: Int, end: Int, next: In
   claim bracketing_on_card(chars, 0, next)
     == bracketing_on_card(chars, 0, start) + bracketing_on_card(chars, start, end)
 
-  bracketing_in_two(chars, start, end)
+  bracketing_in_two(chars, start, end)  // The card splits at both `start` and `end`.
   bracketing_in_two(chars, end, next)
   bracketing_of_punctuation(chars[end..next], unclosed(chars[..end], 0), unopened(chars[next..], 0))
 }
@@ -206,7 +203,6 @@ pub proof fn bracketing_of_excerpt(
   excerpt = chars[start..end]
   before = unclosed(chars[..start], 0)
   after = unopened(chars[end..], 0)
-  prove chars[start..] == excerpt + chars[end..] and chars[..end] == chars[..start] + excerpt
   waiting_of_join(chars[..start], excerpt, 0, 0)
   waiting_of_join(excerpt, chars[end..], 0, 0)
   if opening.size < before { spare_openers(excerpt, before, after) }
@@ -219,15 +215,7 @@ pub proof fn depth_with_no_strays(chars: [Char], at: Int) {
   require 0 <= at <= chars.size, brackets_pair_up(chars)
   claim depth_at(chars, at) == open_brackets(chars[..at])
 
-  unclosed_with_no_strays(chars, at)
   unopened_with_no_strays(chars, at, chars.size)
-}
-
-proof fn unclosed_with_no_strays(chars: [Char], at: Int) {
-  require 0 <= at <= chars.size, brackets_pair_up(chars)
-  claim unclosed(chars[..at], 0) == open_brackets(chars[..at])
-
-  if at > 0 { unclosed_with_no_strays(chars, at - 1) }
 }
 
 proof fn unopened_with_no_strays(chars: [Char], at: Int, end: Int) {

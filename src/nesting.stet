@@ -12,13 +12,15 @@ spec fn are_bracket_steps(chars: [Char], steps: [Step]) -> Bool {
 }
 
 // From the left, we can tell that a closer has no opener. From the right, we can tell that an
-// opener has no closer. The lesser of the two depths leaves out both kinds.
+// opener has no closer. The lesser of the two depths leaves out both kinds. `chars` is only for the
+// claim, which applies when the steps are those of its square brackets.
 fn paired_depths(steps: [Step], chars: ProofOnly<[Char]>) -> List<Int> {
   claim result.size == steps.size + 1
   claim if are_bracket_steps(chars, steps) { are_depths_of(chars, result) }
 
   var depths: List<Int> = [0]
   for at, step in steps {
+    // This pass counts the openers that are waiting, and the next counts the closers.
     invariant if are_bracket_steps(chars, steps) {
       every done in 0..=at { depths[done] == unclosed(chars[..done], 0) }
     }
@@ -39,7 +41,6 @@ fn paired_depths(steps: [Step], chars: ProofOnly<[Char]>) -> List<Int> {
       unopened(chars[at..], 0) == max(unopened(chars[at + 1..], 0) - opens(chars[at]), 0)
     } by {
       guesses.waiting_of_join([chars[at]], chars[at + 1..], 0, 0)
-      prove chars[at..] == [chars[at]] + chars[at + 1..]
     }
 
     from_right = max(from_right - step, 0)

@@ -174,11 +174,6 @@ pub fn read(text: Str, limit: Limit) -> Reading {
     Division { score: path.score, fields: fields.cut(card, first, path.choices) }
   })
 
-  prove every at, division in divisions {
-    division.score == paths[at].score
-      and fields.are_cut_as(division.fields, card, paths[at].choices)
-  }
-
   prove every later in 0..divisions.size {
     every at in 0..later {
       not fields.look_alike(divisions[at].fields, divisions[later].fields)

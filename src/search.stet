@@ -94,19 +94,7 @@ fn advance(
 
   var following = List<Step>()
   for parent, step in steps {
-    invariant every new in following {
-      is_step_from(steps, junction, here, next, new) and new.loss <= margin
-    }
-
     invariant is_as_good(following, steps[..parent])
-    invariant are_distinct(following) and every new in following { new.parent < parent }
-    invariant every done in 0..parent {
-      every choice: Choice {
-        if loss_after(steps[done], junction, here, next, choice) is some(loss) and loss <= margin {
-          has_step(following, done, choice)
-        }
-      }
-    }
 
     spec earlier = following
     for tried, choice in every_choice {
@@ -165,7 +153,6 @@ fn next_layer(
 
   // A loss is exact and not an estimate, so what's dropped here could never have caught up.
   following.sort_by(step => step.loss)
-  prove is_as_good(following, unsorted)
   prove every at in 0..steps.size {
     at < following.size and following[at].loss <= steps[at].loss
   } by {
@@ -176,9 +163,6 @@ fn next_layer(
     is_step_from(steps, junction, here, next, step) and 0 <= step.loss <= margin
   }
 
-  prove are_distinct(following)
-  prove every step in unsorted { following.has(step) }
-  spec sorted = following
   following.truncate(count)
   prove every parent in 0..steps.size {
     every choice: Choice {
@@ -187,10 +171,10 @@ fn next_layer(
       }
     }
   } by {
-    prove has_step(unsorted, parent, choice)
-      or not (loss_after(steps[parent], junction, here, next, choice) is some(l) and l <= margin)
-    prove has_step(sorted, parent, choice)
-      or not (loss_after(steps[parent], junction, here, next, choice) is some(l) and l <= margin)
+    prove if loss_after(steps[parent], junction, here, next, choice) is some(loss)
+        and loss <= margin {
+      has_step(unsorted, parent, choice)
+    }
   }
 
   following

@@ -71,8 +71,6 @@ proof fn some_choice_is_best(junction: Junction, here: BySlot, next: BySlot, fro
   claim any at in 0..every_choice.size {
     exact_reach(junction, from, every_choice[at], next) == here[Int(from)]
   }
-
-  prove every choice: Choice { every_choice[position_of(choice)] == choice }
 }
 
 // Whether the step is an allowed choice after one of `steps`, with the right slot and loss.
@@ -112,7 +110,6 @@ proof fn as_good_at_each_rank(steps: [Step], others: [Step], at: Int) {
 
   bound = others[at].loss
   prove others[..at + 1].count(step => step.loss <= bound) == at + 1
-  prove steps.count(step => step.loss <= bound) > at
   if steps[at].loss > bound { prove steps[at..].count(step => step.loss <= bound) == 0 }
 }
 
@@ -233,22 +230,7 @@ proof fn trail_has_its_loss(
     == scores[0][Int(first)] - step.loss - scores[depth][Int(step.slot)]
 
   if depth > 0 {
-    prove is_layer_after(
-      layers[depth - 1],
-      junctions[depth - 1],
-      scores[depth - 1],
-      scores[depth],
-      layers[depth],
-    )
-    prove is_step_from(
-      layers[depth - 1],
-      junctions[depth - 1],
-      scores[depth - 1],
-      scores[depth],
-      step,
-    )
     trail_has_its_loss(junctions, scores, first, margin, count, layers, depth - 1, step.parent)
-    prove choices[..depth - 1] == trail(layers, depth - 1, step.parent)
   }
 }
 
@@ -272,19 +254,8 @@ proof fn trails_differ(
 
   a = layers[depth][one]
   b = layers[depth][other]
-  prove is_layer(layers[depth], margin, count)
-  prove is_layer_after(
-    layers[depth - 1],
-    junctions[depth - 1],
-    scores[depth - 1],
-    scores[depth],
-    layers[depth],
-  )
-  prove a.parent < layers[depth - 1].size and b.parent < layers[depth - 1].size
   if a.parent != b.parent {
     trails_differ(junctions, scores, first, margin, count, layers, depth - 1, a.parent, b.parent)
-  } else {
-    prove a.choice != b.choice
   }
 }
 
@@ -311,10 +282,7 @@ proof fn close_trail_is_kept(
 
   loss = loss_so_far(junctions, scores, first, choices) else return
   if loss > margin { return }
-  if depth == 0 {
-    prove trail(layers, 0, 0) == choices
-    return
-  }
+  if depth == 0 { return }
 
   last = choices[depth - 1]
   earlier = choices[..depth - 1]
@@ -323,10 +291,6 @@ proof fn close_trail_is_kept(
   next = scores[depth]
   close_trail_is_kept(junctions, scores, first, margin, count, layers, earlier)
   no_choice_gains(junction, here, next, slot_reached(first, earlier), last)
-  prove loss_so_far(junctions, scores, first, earlier) is some(before) and before <= loss
-  prove is_layer_after(layers[depth - 1], junction, here, next, layers[depth])
-  prove drops_only_the_worst(layers[depth - 1], junction, here, next, margin, count, layers[depth])
-  prove is_layer(layers[depth], margin, count)
   if range_list(0, layers[depth - 1].size)
         .first_where(at => trail(layers, depth - 1, at) == earlier)
       is some(parent) {
@@ -337,9 +301,6 @@ proof fn close_trail_is_kept(
         is some(found) {
       prove trail(layers, depth, found) == choices
     }
-  } else {
-    prove is_full(layers[depth - 1], count, loss)
-    prove is_full(layers[depth], count, loss)
   }
 }
 

@@ -43,8 +43,6 @@ pub proof fn some_label_differs(
   last = one.size - 1
   if one[..last] != other[..last] {
     some_label_differs(junctions, first, one[..last], other[..last])
-  } else {
-    prove label_of(one[last]) != label_of(other[last])
   }
 }
 

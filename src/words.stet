@@ -68,7 +68,6 @@ pub fn find(chars: [Char]) -> List<Word> {
   for at, char in chars {
     invariant start <= at and are_apart(chars, words)
     invariant if start < at { is_word_char(chars[start]) }
-    invariant if words.is_empty() { has_no_words(chars, 0, start) }
     invariant if words.last() is some(last) {
       last.end < start and has_no_words(chars, last.end, start)
     }
