@@ -31,15 +31,26 @@ fn Format.review(self, entry: Entry) -> Text {
   }
 }
 
+fn Batch.add_card(edit self, entry: Entry) {
+  // A card gets one record, and an entry in the list if there's any doubt about it.
+  claim @records == old @records + @format.record(entry)
+  claim if entry.reading.doubts.size > 0 {
+    @reviews == old @reviews + @format.review(entry)
+  } else {
+    @reviews == old @reviews
+  }
+
+  @card_count += 1
+  @records.add(@format.record(entry))
+  if entry.reading.is_doubtful() {
+    @doubtful_count += 1
+    @reviews.add(@format.review(entry))
+  }
+}
+
 pub fn Batch.add_file(edit self, name: Str, contents: [u8]) {
   for card in paragraphs.split(contents) {
-    entry = Entry { file: name, card, reading: reading.read(card.text, @limit) }
-    @card_count += 1
-    @records.add(@format.record(entry))
-    if entry.reading.is_doubtful() {
-      @doubtful_count += 1
-      @reviews.add(@format.review(entry))
-    }
+    @add_card(Entry { file: name, card, reading: reading.read(card.text, @limit) })
   }
 }
 

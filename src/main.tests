@@ -301,3 +301,22 @@ test "so do ties, remainders, strays and cards that look like output" with scena
 
   with_tool(() => expect_cards_printed(cards, each(2, 3, 16, 100)))
 }
+
+test "any one doubt is enough to put a card on the list" with scenarios {
+  cards: List<Text> = [
+    "Star trek: Voyager. -- London: Dent, 1906.",
+    "Emma: Roman. -- London : Dent, 1906.",
+    "Emma. -- London : Dent, 1906. -- Gift of Mrs. Elton",
+    "Emma. London : Dent, 1906. Library's copy lacks a map",
+    "Ain't I a woman/bell hooks. -- London : Dent, 1906.",
+    "[Emma. -- London : Dent, 1906.",
+    "Emma. -- London, 1906.",
+    "Emma. -- London : Dent.",
+  ]
+
+  with_tool(() => {
+    expect_cards_printed(cards, 2)
+    expect printout.parse(run_command("a b").stdout).reviews.map(review => review.doubts)
+      == reading.Doubt.all.map(doubt => List.filled(1, "{doubt.message}"))
+  })
+}

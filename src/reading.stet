@@ -134,7 +134,7 @@ pub fn read(text: Str, limit: Limit) -> Reading {
     }
   }
 
-  // Its fields are in the conventional order, and start with the title if the card has any words.
+  // Fields are in the conventional order, and start with the title if the card has any words.
   claim every division in result.divisions {
     order.is_conventional(fields.slots_in(division.fields))
   }
