@@ -203,7 +203,7 @@ pub proof fn bracketing_of_excerpt(
   excerpt = chars[start..end]
   before = unclosed(chars[..start], 0)
   after = unopened(chars[end..], 0)
-  waiting_of_join(chars[..start], excerpt, 0, 0)
+  waiting_of_join(chars[..start], excerpt, 0, 0)  // This is for the depth at `end`.
   waiting_of_join(excerpt, chars[end..], 0, 0)
   if opening.size < before { spare_openers(excerpt, before, after) }
   if closing.size < after { spare_closers(excerpt, opening.size, after, closing.size) }

@@ -149,7 +149,6 @@ fn next_layer(
   claim drops_only_the_worst(steps, junction, here, next, margin, count, result)
 
   var following = advance(steps, junction, here, next, margin)
-  spec unsorted = following
 
   // A loss is exact and not an estimate, so what's dropped here could never have caught up.
   following.sort_by(step => step.loss)
@@ -159,21 +158,12 @@ fn next_layer(
     as_good_at_each_rank(following, steps, at)
   }
 
-  prove every step in following {
-    is_step_from(steps, junction, here, next, step) and 0 <= step.loss <= margin
-  }
-
   following.truncate(count)
   prove every parent in 0..steps.size {
     every choice: Choice {
       if loss_after(steps[parent], junction, here, next, choice) is some(loss) and loss <= margin {
         has_step(following, parent, choice) or is_full(following, count, loss)
       }
-    }
-  } by {
-    prove if loss_after(steps[parent], junction, here, next, choice) is some(loss)
-        and loss <= margin {
-      has_step(unsorted, parent, choice)
     }
   }
 
