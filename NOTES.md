@@ -4,6 +4,7 @@
 - **How many tied divisions should be shown?** The spec speaks of two. But each further toss-up on a card doubles the number, so they can't always all be printed. The list shows up to 16, and says so if there are more. `--divisions` raises that, and it's never under 2.
 - **What about a guess that covers several fields,** as in `[London : Penguin], 1987`? Each field gets brackets of its own: `[London]` and `[Penguin]`. This is the only case in which a field has a character that wasn't typed there.
 - **What about the areas that the spec doesn't name?** Its conventions are ISBD's, so the rest follow ISBD too: parallel titles, physical details, series, notes and ISBNs have labels. An author's heading above the description isn't recognized, and is read as part of the title.
+- **How many cards may be misread without being listed?** The spec doesn't say, and it can't be none (README.md has the counts). Listing more cards would catch more, at the cost of more reviewing. A sample of the libraries' own cards would settle it.
 
 ## Rules that must always hold
 1. Every word of my card is in exactly one field or in the remainder, whole and in the order that I typed it.
@@ -19,7 +20,9 @@
 - A separator is in no field. Nor is the period that ends an area or the card, unless it follows an initial or a known abbreviation, or ends an ellipsis.
 - A bracket with no partner stays where it was typed, and marks no words as guessed. A guess inside another guess is never divided.
 - Marks inside parentheses or double quotation marks count strongly as part of the words.
-- Contributors are divided at semicolons only, so "A, B and C" is one field. Physical details and a series are each one field, with their own marks.
+- Contributors are divided at semicolons only, so "A, B and C" is one field. A semicolon there nearly always divides, however it's spaced. Physical details and a series are each one field, with their own marks.
+- A date that runs on past a period, as in "1908. Lacks a map", stays one field, and the card is doubtful.
+- Divisions agree on a field, and it gets no star, only if they all have it at the same place on the card.
 - After the physical details, a series or a note, unrecognized text that follows a dash is a note. Before them, it's a remainder.
 - A card with no words at all is one remainder.
 - A file that isn't UTF-8 is refused with its line, and nothing is written for any file.

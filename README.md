@@ -101,15 +101,48 @@ from memory, mostly in English, and each is typed in four regular ways. No libra
 been tried, so expect those to do worse.
 
 ## What's proved, and what's tested
-**Proved,** for every card and every division that's kept for it:
+The proofs start from a card's text, once its lines are joined, and cover every card on which the
+program doesn't panic or run out of memory. They say nothing about whether a reading is correct.
+
+**Proved,** of every division that's kept for a card, including its record:
 - Each word is in exactly one field or remainder, whole and in order. A word is a run of anything
   but spaces, dashes, square brackets and `: / ; = , .`
-- If the card's square brackets pair up, each word is inside as many of them in its field as it was
-  on the card, and each field closes as many as it opens.
-- If the first two divisions score equally, or the first has a remainder, the card has that doubt.
+- Each word is inside as many pairs of square brackets in its field as it was on the card, even if
+  the card has stray brackets too. If it has none, each field closes as many as it opens.
+- If the card has any words, the first field is the title. The rest are in the conventional order,
+  with at most one edition, date, physical description and series. Some can take turns: titles of
+  any kind with contributors, places with publishers, and notes with ISBNs. A subtitle only follows
+  a title, a parallel title or another subtitle.
+- Its score is the sum of the points for its own cuts and labels, and for its last field.
+- It differs from each of the others, in a label or in a field's text.
+
+**Proved,** against every allowed way to divide the card at the marks that were found:
+- None scores more than the record.
+- If two share the best score, the card has the doubt `tie`, and its first two divisions both have
+  that score.
+- Each one within 2 points of the best is kept, unless `--divisions` is used up by others that are
+  as good. In that case the reading notes that there are more.
+
+Those take the marks, the points and which cuts are allowed as given. A separator that isn't found,
+or a bad weight, would leave them true.
+
+**Also proved:**
+- A card with a second division, or with a remainder in its record, has a doubt.
+- Adding a card to the output adds one record, and one entry to the list exactly if it has a doubt.
+  What that record and entry say is only tested.
+- A file is saved only once the system has said that it's none of the inputs. That doesn't cover a
+  file that's swapped during the run, or a shell that sends standard output to an input. (That it's
+  the file that `--review` names is checked at run time, by the limits in package.stet.)
 
 **Only tested:**
-- That the search finds the best divisions and every tie, against trying them all on short cards.
-- The order of fields, the clues, the weights and the other doubts.
-- Cards with a stray bracket, splitting a file into cards, and writing the records and the list.
-- That `--review` never replaces an input, and saves the whole list or none of it.
+- Finding the marks, the clues, the weights and the other doubts, by examples and by the counts
+  under "How often it's right".
+- That a stray bracket, and the punctuation inside a field, stay as they were typed.
+- Splitting a file into cards, against a plain model, and that every card reaches the output.
+- What's printed. Generated cards go through the command, and its records, list and JSON are read
+  back, to see that every word, guess, doubt, division and star is there.
+- That `--review` saves the whole list or none of it, under simulated crashes and disk failures.
+- That the program doesn't panic, on generated and damaged input and on some enormous cards.
+
+The claims about a card are at the top of `read`, in src/reading.stet. The terms that they use are
+in src/meaning.stet, guesses.stet, totals.stet, order.stet and fields.stet.
