@@ -42,6 +42,17 @@ expect_exit 2 "$PROGRAM" --review in < in
 expect_text err 'one of the inputs'
 cmp in original
 
+# Nor are the records sent to the cards, or lost under the doubtful list.
+expect_exit 0 "$PROGRAM" in --review out
+diff expected out
+expect_exit 2 sh -c '"$PROGRAM" in >> link'
+expect_text err 'one of the inputs'
+expect_exit 2 sh -c '"$PROGRAM" < in >> in'
+cmp in original
+expect_exit 0 "$PROGRAM" in --review /dev/stdout
+diff expected out
+expect_exit 0 sh -c '"$PROGRAM" < /dev/null > /dev/null'
+
 echo old > list
 cat in | expect_exit 0 "$PROGRAM" --review list
 expect_text list 'Doubtful cards: 0 of 1'
