@@ -50,6 +50,11 @@ fn write(cards: Batch, review: Path?) {
 
 fn standard_input() -> Path { "/dev/stdin" }
 
+fn standard_output() -> Path { "/dev/stdout" }
+
+// A terminal can be both the input and the output, but a file mustn't be.
+fn prints_to_file() -> Bool { io.stat(standard_output())?.kind == :file }
+
 fn is_an_input(review: Path, files: [cli.File]) -> Bool {
   claim if succeeds and not result {
     if files.is_empty() {
@@ -75,6 +80,23 @@ fn run(options: Options) {
         io.is_same_file(path, standard_input()) returned false
       } else {
         every file in options.files { io.is_same_file(path, file.path()) returned false }
+      }
+  }
+
+  // Nor is it saved over the file that the records go to.
+  claim before io.save_or_print(out, _) {
+    out is some(path) and io.is_same_file(path, standard_output()) returned false
+  }
+
+  // And the records are never printed into a file that the libraries sent.
+  claim before io.with_stdout(_) {
+    prints_to_file returned false
+      or if options.files.is_empty() {
+        io.is_same_file(standard_output(), standard_input()) returned false
+      } else {
+        every file in options.files {
+          io.is_same_file(standard_output(), file.path()) returned false
+        }
       }
   }
 
