@@ -25,5 +25,7 @@
 - Divisions agree on a field, and it gets no star, only if they all have it at the same place on the card.
 - After the physical details, a series or a note, unrecognized text that follows a dash is a note. Before them, it's a remainder.
 - A card with no words at all is one remainder.
+- If `--review` names the file that standard output goes to, the list is printed after the records.
+- A run whose standard output or `--review` is one of its inputs is refused. With `>`, the shell has already emptied that file.
 - A file that isn't UTF-8 is refused with its line, and nothing is written for any file.
 - In text output, a control character is spelled out, as in `<U+001B>`. JSON has it exactly.

@@ -55,25 +55,41 @@ fn standard_output() -> Path { "/dev/stdout" }
 // A terminal can be both the input and the output, but a file mustn't be.
 fn prints_to_file() -> Bool { io.stat(standard_output())?.kind == :file }
 
-fn is_an_input(review: Path, files: [cli.File]) -> Bool {
+fn is_an_input(output: Path, files: [cli.File]) -> Bool {
   claim if succeeds and not result {
     if files.is_empty() {
-      io.is_same_file(review, standard_input()) returned false
+      io.is_same_file(output, standard_input()) returned false
     } else {
-      every file in files { io.is_same_file(review, file.path()) returned false }
+      every file in files { io.is_same_file(output, file.path()) returned false }
     }
   }
 
-  if files.is_empty() { return io.is_same_file(review, standard_input()) }
+  if files.is_empty() { return io.is_same_file(output, standard_input()) }
   for file in files {
-    if io.is_same_file(review, file.path()) { return true }
+    if io.is_same_file(output, file.path()) { return true }
   }
 
   false
 }
 
+// Refuses an output that would change an input. Returns where to save the doubtful list, or none if
+// it's to be printed.
+inline fn check_outputs(options: Options) -> Path? {
+  if prints_to_file() and is_an_input(standard_output(), options.files) {
+    fail Failure { exit_code: bad_input, message: "standard output goes to one of the inputs" }
+  }
+
+  review = try options.review?.path()
+  if is_an_input(review, options.files) {
+    fail Failure { exit_code: bad_input, message: "--review names one of the inputs" }
+  }
+
+  // Saving the list there would replace the file that the records are about to go to.
+  if io.is_same_file(review, standard_output()) { none } else { review }
+}
+
 fn run(options: Options) {
-  // It's never saved over one of the files that the libraries sent.
+  // The list is never saved over one of the files that the libraries sent.
   claim before io.save_or_print(out, _) {
     out is some(path)
       and if options.files.is_empty() {
@@ -100,15 +116,8 @@ fn run(options: Options) {
       }
   }
 
-  review = options.review?.path()
-  if review is some(path) {
-    is_clash = is_an_input(path, options.files) catch e {
-      fail Failure { exit_code: bad_input, message: "{e}" }
-    }
-
-    if is_clash {
-      fail Failure { exit_code: bad_input, message: "--review names one of the inputs" }
-    }
+  review = check_outputs(options) catch io.Error(e) {
+    fail Failure { exit_code: bad_input, message: "{e}" }
   }
 
   var cards = Batch(if options.json { :json } else { :text }, options.divisions)
