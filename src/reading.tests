@@ -159,3 +159,18 @@ test "two cards with no blank line between them are doubtful" {
   second = tidy_cards[each(0..tidy_cards.size)].0
   expect not doubts("{first} {second}").is_empty()
 }
+
+test "a separator beside a title's own dash or slash still divides" {
+  expect divisions("If elected-- : a history / by Mrs. B---- ; illustrated by Ann Lee") == [
+    "title: If elected-- | subtitle: a history | contributor: by Mrs. B----"
+      + " | contributor: illustrated by Ann Lee",
+  ]
+  expect divisions("And then--/Ann Lee")[0] == "title: And then-- | contributor: Ann Lee"
+  expect divisions("Unix : /etc explained") == ["title: Unix | subtitle: /etc explained"]
+}
+
+test "a spare separator that's left in a field is a doubt" {
+  published = "Emma. -- London : Dent, 1906."
+  expect doubts(each("Emma : / Jane Austen", "Emma. --") + published[4..]) == [:kept_separator]
+  expect doubts("{published} -- 300 p. --") == [:kept_separator]
+}
