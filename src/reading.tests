@@ -174,3 +174,25 @@ test "a spare separator that's left in a field is a doubt" {
   expect doubts(each("Emma : / Jane Austen", "Emma. --") + published[4..]) == [:kept_separator]
   expect doubts("{published} -- 300 p. --") == [:kept_separator]
 }
+
+test "whatever punctuation is around a spaced separator, it divides or the card is listed" {
+  (separator, label) = each((":", "subtitle"), ("/", "contributor"), ("=", "parallel title"))
+  pieces: List<Text> = ["", "-", "--", "—", "/", "//", ":", ";", "=", ",", ".", "...", ".-"]
+  var misread = List<Text>()
+  for left in pieces + [" :", " /", " --"] {
+    for right in pieces + [": ", "/ ", "-- "] {
+      start = "Emma{left} {separator} {right}Two"
+      reading = read("{start}. -- London : Dent, 1906.", 2)
+      expected = "title: Emma{left} | {label}: {right}Two"
+
+      // Punctuation that touches a word is that word's own, unless it's what ends an area.
+      is_unclear = "{left}{right}".contains(" ") or left == ".-" or right == ".-"
+      if not shown(reading.divisions[0]).starts_with(expected)
+          and not (is_unclear and reading.is_doubtful()) {
+        misread.push(start)
+      }
+    }
+  }
+
+  expect misread == []
+}
