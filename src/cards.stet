@@ -4,14 +4,14 @@ import ./meaning { has_no_words, is_mid_word }
 import ./nesting
 import ./words { Word, is_dash }
 
-// Where several marks lie between the same two words, the one with the highest rank is used.
+// Only one mark between the same two words is used, and `strength` picks it with these ranks.
 pub table Kind | rank: Int {
   period_dash  | 6  // ". —", however it's spaced
-  dash         | 5
-  slash        | 4
-  colon        | 3
-  equals       | 3
-  semicolon    | 2
+  slash        | 5
+  colon        | 4
+  equals       | 4
+  semicolon    | 3
+  dash         | 2  // Beside one of those, it's usually part of the words: "If elected--:a history".
   comma        | 1
   hyphen       | 0
   period       | 0
@@ -136,13 +136,20 @@ fn sign_at(previous: Word, gap: [Char], at: Size) -> Sign? {
   Sign { kind: try plain_kind(gap[at]), start: at, end: at + 1 }
 }
 
+// A separator with a space on each side is stronger than punctuation that touches a word, unless
+// that ends an area.
+fn strength(sign: Sign, gap: [Char]) -> (Bool, Bool, Int) {
+  is_spaced = gap.get(sign.start - 1) == ' ' and gap.get(sign.end) == ' '
+  (sign.kind is :period_dash, is_spaced and sign.kind.rank >= Kind.dash.rank, sign.kind.rank)
+}
+
 fn strongest_sign(previous: Word, gap: [Char]) -> Sign? {
   claim if result is some(sign) { sign.start <= sign.end <= gap.size }
 
   var strongest: Sign? = none
   for at in 0..gap.size {
     sign = sign_at(previous, gap, at) else continue
-    if strongest is some(other) and other.kind.rank > sign.kind.rank { continue }
+    if strongest is some(other) and strength(other, gap) > strength(sign, gap) { continue }
     strongest = sign
   }
 
@@ -219,4 +226,26 @@ pub fn Card.new(text: Str) -> Card {
   marks = find_marks(chars, card_words, guess_depths)
   end = end_of_description(chars, card_words)
   Card { chars, guess_depths, words: card_words, marks, end }
+}
+
+// Whether a separator stands by itself and isn't one of the marks, like the colon of "Emma : / Jane
+// Austen". No division can cut there.
+pub fn Card.has_spare_separator(self) -> Bool {
+  var from = 0
+  for mark in @marks {
+    if has_lone_separator(@chars, from, mark.start) { return true }
+    from = mark.end
+  }
+
+  has_lone_separator(@chars, from, @end)
+}
+
+fn has_lone_separator(chars: [Char], from: Size, to: Size) -> Bool {
+  for start in from..to {
+    if start > 0 and chars[start - 1] != ' ' { continue }
+    end = end_of_run(chars[..to], start, char => is_dash(char) or char is ':' | '/' | ';' | '=')
+    if start < end and (end == to or chars[end] == ' ') { return true }
+  }
+
+  false
 }

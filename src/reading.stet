@@ -204,7 +204,8 @@ pub fn read(text: Str, limit: Limit) -> Reading {
     totals.allowed_is_conventional(junctions, first, paths[at].choices)
   }
 
-  is_separator_kept = keeps_a_separator(junctions, first, paths[0].choices)
+  is_separator_kept =
+    keeps_a_separator(junctions, first, paths[0].choices) or card.has_spare_separator()
   doubts = doubts_about(divisions, is_separator_kept, has_stray_bracket(card))
   Reading { divisions, has_more: paths.size > limit, doubts }
 }
