@@ -196,3 +196,14 @@ test "whatever punctuation is around a spaced separator, it divides or the card 
 
   expect misread == []
 }
+
+test "a note that runs into the date or the author is a doubt" {
+  expect not doubts(
+    each(
+      "Emma. -- London : Dent, n.d. Lacks a map.",
+      "Emma/Jane Austen--London:Dent,1906--Lacks a map.",
+      "Emma. -- London : Dent, 1906, 300 p.",
+      "Emma/Jane Austen--Large print--London:Dent,1906.",
+    )
+  ).is_empty()
+}
