@@ -207,3 +207,66 @@ test "a note that runs into the date or the author is a doubt" {
     )
   ).is_empty()
 }
+
+// Whether the record has this field exactly, or else a person is asked.
+fn is_right_or_listed(card: Str, slot: Slot, text: Str) -> Bool {
+  reading = read(card, 2)
+  reading.is_doubtful()
+    or reading.divisions[0].fields.any(field => field.slot == slot and field.text() == text)
+}
+
+const whole_dates: List<Text> = [
+  "1906",
+  "c1906",
+  "© 1906",
+  "[1906?]",
+  "[ca. 1900]",
+  "[19--]",
+  "[198-?]",
+  "1914-18",
+  "n.d.",
+  "[s.d.]",
+  "MDCCLX",
+  "May 1968",
+  "1987, c1953",
+  "1987 [i.e. 1988]",
+  "[1971 or 1972]",
+  "[between 1906 and 1912]",
+  "1979 printing",
+  "[date of publication not identified]",
+]
+
+test "a date by itself is no doubt" {
+  date = whole_dates[each(0..whole_dates.size)]
+  expect doubts("Emma. -- London : Dent, {date}") == []
+}
+
+test "whatever follows a date, and however it's joined, it isn't quietly made part of it" {
+  var misread = List<Text>()
+  for date in whole_dates {
+    for joint in [" ", ", ", ",", ": ", ":", ";", "/", "-", "--", "—", " -- ", " ... "] {
+      for rest in ["Lacks a map", "lacks a map", "300 p.", "3 v.", "(Classics)", "2nd ed."] {
+        card = "Emma. -- London : Dent, {date}{joint}{rest}"
+        if not is_right_or_listed(card, :date, date) { misread.push(card) }
+      }
+    }
+  }
+
+  expect misread == []
+}
+
+test "outside a title or a note, what follows a dash isn't quietly made part of the field" {
+  (slot, before, field, after) = each(
+    (Slot.contributor, "Emma/", "Jane Austen", ".--London:Dent,1906"),
+    (Slot.edition, "Emma.--", "Second edition", ".--London:Dent,1906"),
+    (Slot.edition_contributor, "Emma.--2nd ed./", "by Ann Lee", ".--London:Dent,1906"),
+    (Slot.place, "Emma.--", "London", ":Dent,1906"),
+    (Slot.publisher, "Emma.--London:", "Dent", ",1906"),
+    (Slot.physical, "Emma.--London:Dent,1906.--", "300 pages", ""),
+    (Slot.series, "Emma.--London:Dent,1906.--", "(Classics)", ""),
+    (Slot.isbn, "Emma.--London:Dent,1906.--", "ISBN 0140445773", ""),
+  )
+
+  dash = each("--", "—", " --", "-- ", " — ")
+  expect is_right_or_listed("{before}{field}{dash}Large print{after}", slot, field)
+}
