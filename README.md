@@ -85,6 +85,7 @@ A card is doubtful for any of these reasons, given here by their names in JSON:
 | `unused_slash` | The title has a slash, and no contributor was found |
 | `stray_bracket` | A square bracket has no partner |
 | `no_publisher`, `no_date` | That field wasn't found |
+| `odd_date` | The date has other words in it, or may be cut short |
 
 ## How often it's right
 **A card can be misread and not be listed.** For instance, on a card with no spaced colon,

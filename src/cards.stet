@@ -192,6 +192,8 @@ fn find_marks(chars: [Char], card_words: [Word], guess_depths: [Int]) -> List<Ma
 
     previous = card_words[next_word - 1]
     gap = chars[previous.end..card_words[next_word].start]
+    if gap.all(is_dash) and chars[card_words[next_word].start] == '?' { continue }  // [19--?]
+
     depths = guess_depths[previous.end..card_words[next_word].start + 1]
     sign = strongest_sign(previous, gap) else continue
     (start, end) = widen(sign, gap, depths)

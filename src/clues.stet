@@ -73,13 +73,19 @@ fn is_roman(word: Word) -> Bool {
   not word.key.is_empty() and word.key.bytes.all(byte => roman_digits.has(byte))
 }
 
+fn is_roman_year(word: Word) -> Bool {
+  is_roman(word) and word.key.size > 2 and word.key.first_bytes(2) is "md" | "mc" | "mm"
+}
+
+// A year can have a letter before it, for its copyright.
+fn number_in_date(word: Word) -> Int? {
+  word.key.trim_prefix("c").trim_prefix("p").parse_digits(10)
+}
+
 // Accepts 1987, c1987, 198-, 19-- and MDCCLX.
 fn is_year(card: Card, word: Word) -> Bool {
-  if is_roman(word) {
-    return word.key.size > 2 and word.key.first_bytes(2) is "md" | "mc" | "mm"
-  }
-
-  number = word.key.trim_prefix("c").trim_prefix("p").parse_digits(10) else return false
+  if is_roman_year(word) { return true }
+  number = number_in_date(word) else return false
   is_unfinished = card.chars.get(word.end) is some(next) and is_dash(next)
   1400 <= number < 2200 or (is_unfinished and (14 <= number < 22 or 140 <= number < 220))
 }
@@ -96,6 +102,21 @@ fn is_date(card: Card, phrase: [Word]) -> Bool {
   }
 
   is_year(card, phrase[at])
+}
+
+fn can_be_in_date(word: Word) -> Bool {
+  word.key.is_empty()
+    or number_in_date(word) is not none
+    or is_roman_year(word)
+    or word.is_in(vocabulary.before_year)
+    or word.is_in(vocabulary.in_date)
+}
+
+// Whether these words are a date and nothing else, and don't stop short of a year, as "[ca.]" does.
+pub fn is_whole_date(date: [Word]) -> Bool {
+  stops_short =
+    date.last() is some(last) and (last.is_in(vocabulary.before_year) or last.key == "e")
+  date.all(can_be_in_date) and not stops_short
 }
 
 fn is_extent(phrase: [Word]) -> Bool {

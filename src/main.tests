@@ -307,11 +307,12 @@ test "any one doubt is enough to put a card on the list" with scenarios {
     "Star trek: Voyager. -- London: Dent, 1906.",
     "Emma: Roman. -- London : Dent, 1906.",
     "Emma. -- London : Dent, 1906. -- Gift of Mrs. Elton",
-    "Emma. London : Dent, 1906. Library's copy lacks a map",
+    "Emma / Jane Austen--Large print. -- London : Dent, 1906.",
     "Ain't I a woman/bell hooks. -- London : Dent, 1906.",
     "[Emma. -- London : Dent, 1906.",
     "Emma. -- London, 1906.",
     "Emma. -- London : Dent.",
+    "Emma. -- London : Dent, n.d. Lacks a map",
   ]
 
   with_tool(() => {

@@ -1,5 +1,6 @@
 // Reads one card: finds its best division, any that come close, and any reasons to doubt it.
 import ./cards { Card }
+import ./clues
 import ./fields { Field }
 import ./guesses { bracketing, brackets_pair_up }
 import ./meaning { has_no_words, words_in }
@@ -7,6 +8,7 @@ import ./order { Slot }
 import ./scoring { Choice, Junction }
 import ./search
 import ./totals { score_of }
+import ./words
 
 pub data Division { score: Int, fields: List<Field> }
 
@@ -28,6 +30,7 @@ pub table Doubt  | message: Str {
   stray_bracket  | "a square bracket has no partner"
   no_publisher   | "no publisher was found"
   no_date        | "no date was found"
+  odd_date       | "the date has other words in it, or may be cut short"
 }
 
 pub data Reading {
@@ -77,6 +80,9 @@ fn doubts_about(
     :stray_bracket => is_bracket_stray
     :no_publisher => not best.has(:publisher)
     :no_date => not best.has(:date)
+    :odd_date => best.fields.any(field => {
+      field.slot is :date and not clues.is_whole_date(words.find(field.chars))
+    })
   })
 }
 

@@ -152,7 +152,8 @@ test "each reason for doubt" {
   expect doubts("Emma. — London : Dent.") == [:no_date]
 }
 
-expect doubts("Emma. London : Dent, 1906. Library's copy lacks a map") == [:kept_separator]
+expect doubts("Emma. London : Dent, 1906. Library's copy lacks a map")
+  == [:kept_separator, :odd_date]
 
 test "two cards with no blank line between them are doubtful" {
   first = tidy_cards[each(0..tidy_cards.size)].0
@@ -247,7 +248,10 @@ test "whatever follows a date, and however it's joined, it isn't quietly made pa
     for joint in [" ", ", ", ",", ": ", ":", ";", "/", "-", "--", "—", " -- ", " ... "] {
       for rest in ["Lacks a map", "lacks a map", "300 p.", "3 v.", "(Classics)", "2nd ed."] {
         card = "Emma. -- London : Dent, {date}{joint}{rest}"
-        if not is_right_or_listed(card, :date, date) { misread.push(card) }
+
+        // An ellipsis is never dropped.
+        expected = if joint == " ... " { "{date} ..." } else { date }
+        if not is_right_or_listed(card, :date, expected) { misread.push(card) }
       }
     }
   }

@@ -51,6 +51,9 @@ pub const before_year = vocabulary("""
   january february march april may june july august september october november december
   """)
 
+// The other words that a date can have, as in "1987 [i.e. 1988]" and "n.d."
+pub const in_date = vocabulary("i e or and to printing n d s a date of publication identified")
+
 pub const units = vocabulary("p pp page pages v vol vols volume volumes leaf leaves sheets")
 
 pub const note_openers = vocabulary("""
