@@ -274,3 +274,9 @@ test "outside a title or a note, what follows a dash isn't quietly made part of 
   dash = each("--", "—", " --", "-- ", " — ")
   expect is_right_or_listed("{before}{field}{dash}Large print{after}", slot, field)
 }
+
+test "an unfinished year keeps its dashes when another dash follows" {
+  (date, dash) = each(("19--", "--"), ("19--", "—"), ("198-", "--"), ("1987-", "—"))
+  expect divisions("Emma/Jane Austen--London:Dent,{date}{dash}3 v.")[0]
+    .ends_with("date: {date} | physical: 3 v.")
+}
