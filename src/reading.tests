@@ -280,3 +280,17 @@ test "an unfinished year keeps its dashes when another dash follows" {
   expect divisions("Emma/Jane Austen--London:Dent,{date}{dash}3 v.")[0]
     .ends_with("date: {date} | physical: 3 v.")
 }
+
+test "however the next area starts, a year never quietly loses or gains a dash" {
+  var misread = List<Text>()
+  for date in ["19--", "198-", "1987-", "[1987]-", "[1987- ]", "1987-19--", "1987", "1914-18"] {
+    for joint in [" ", "-", "--", "—", "-- ", " -", " --", " -- ", ".", ". ", ".-", ".--", ". — "] {
+      // An open year with a one-hyphen dash is typed just like a closed one with two.
+      if joint == "-" and date is "1987-" | "[1987]-" { continue }
+      card = "Emma. -- London : Dent, {date}{joint}3 v."
+      if not is_right_or_listed(card, :date, date) { misread.push(card) }
+    }
+  }
+
+  expect misread == []
+}
