@@ -96,10 +96,21 @@ fn is_period_of_words(previous: Word, gap: [Char], at: Size) -> Bool {
   (at == 0 and previous.is_abbreviation()) or (at >= 2 and gap[at - 2] == '.' == gap[at - 1])
 }
 
+// How many of the dashes straight after a number are its own, because a whole dash follows them, as
+// in "19----3 v." and "1987-—3 v." Three hyphens are one dash, unless the number is a decade.
+fn dashes_of_year(number: Word, dashes: [Char]) -> Size {
+  if dashes.size < 2 or dashes[0] != '-' { return 0 }
+  if dashes.last() != '-' { return dashes.size - 1 }
+  if dashes.size > 3 or number.key.size == 3 { dashes.size - 2 } else { 0 }
+}
+
 fn dash_sign(previous: Word, gap: [Char], start: Size) -> Sign? {
   end = end_of_run(gap, start, is_dash)
   follows_number = start == 0 and previous.shape is :number
   if follows_number and gap.get(end) == ']' { return none }  // These are unknown digits: [19--].
+
+  own_dashes = if follows_number { dashes_of_year(previous, gap[..end]) } else { 0 }
+  if own_dashes > 0 { return Sign { kind: :dash, start: own_dashes, end } }
 
   is_short = end == start + 1 and gap[start] is '-' | '‐' | '–'
   spaces_start = start_of_run(gap, start, is_space)
@@ -250,4 +261,13 @@ fn has_lone_separator(chars: [Char], from: Size, to: Size) -> Bool {
   }
 
   false
+}
+
+// Whether cutting at this mark might take the dashes of an unfinished year, as in "198- 3 v."
+// That's ruled out by a period or a space before them, or by one ordinary dash after four digits.
+pub fn Card.may_shorten_year(self, mark: Mark) -> Bool {
+  taken = @chars[mark.start..mark.end]
+  if not (taken.first() is some(first) and is_dash(first)) { return false }
+  dashes = words.text_of(taken[..end_of_run(taken, 0, is_dash)])
+  not (dashes is "--" | "—" and @words[mark.next_word - 1].key.size >= 4)
 }

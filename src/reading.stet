@@ -55,6 +55,15 @@ fn keeps_a_separator(junctions: [Junction], first: Slot, choices: [Choice]) -> B
   false
 }
 
+fn has_odd_date(card: Card, choices: [Choice], found: [Field]) -> Bool {
+  at = found.find_where(field => field.slot is :date) else return false
+  if not clues.is_whole_date(words.find(found[at].chars)) { return true }
+
+  // Each field but the last ends at a cut.
+  cuts = List.filled_by(choices.size, mark => mark).filter(mark => choices[mark] is :cut(_))
+  cuts.get(at) is some(mark) and card.may_shorten_year(card.marks[mark])
+}
+
 fn has_stray_bracket(card: Card) -> Bool {
   for at, char in card.chars {
     if char is '[' | ']' and card.guess_depths[at] == card.guess_depths[at + 1] { return true }
@@ -67,6 +76,7 @@ fn doubts_about(
   divisions: [Division],
   is_separator_kept: Bool,
   is_bracket_stray: Bool,
+  is_date_odd: Bool,
 ) -> List<Doubt> {
   best = divisions[0]
   rival = divisions.get(1)
@@ -80,9 +90,7 @@ fn doubts_about(
     :stray_bracket => is_bracket_stray
     :no_publisher => not best.has(:publisher)
     :no_date => not best.has(:date)
-    :odd_date => best.fields.any(field => {
-      field.slot is :date and not clues.is_whole_date(words.find(field.chars))
-    })
+    :odd_date => is_date_odd
   })
 }
 
@@ -212,7 +220,8 @@ pub fn read(text: Str, limit: Limit) -> Reading {
 
   is_separator_kept =
     keeps_a_separator(junctions, first, paths[0].choices) or card.has_spare_separator()
-  doubts = doubts_about(divisions, is_separator_kept, has_stray_bracket(card))
+  is_date_odd = has_odd_date(card, paths[0].choices, divisions[0].fields)
+  doubts = doubts_about(divisions, is_separator_kept, has_stray_bracket(card), is_date_odd)
   Reading { divisions, has_more: paths.size > limit, doubts }
 }
 
