@@ -161,6 +161,12 @@ test "two cards with no blank line between them are doubtful" {
   expect not doubts("{first} {second}").is_empty()
 }
 
+test "so are two whose second would pass for the first one's series and notes" {
+  first = "Things fall apart / Chinua Achebe. -- London : Heinemann, 1962. -- (African writers)."
+  second = "The Americans / Robert Frank. -- Millerton : Aperture, 1978."
+  expect not doubts("{first} {second}").is_empty()
+}
+
 test "a separator beside a title's own dash or slash still divides" {
   expect divisions("If elected-- : a history / by Mrs. B---- ; illustrated by Ann Lee") == [
     "title: If elected-- | subtitle: a history | contributor: by Mrs. B----"
