@@ -45,16 +45,34 @@ def type_card(book, typist):
     return card, fields
 
 
-def measure(name):
-    """Returns the counts for a file. It prints only studied cards, to keep the others unseen."""
-    books = (pathlib.Path(__file__).parent / "books" / name).read_text("utf-8").splitlines()
-    typed = [type_card(book, typist) for book in books for typist in TYPISTS.values()]
+def books_in(name):
+    return (pathlib.Path(__file__).parent / "books" / name).read_text("utf-8").splitlines()
+
+
+def read(cards):
     output = subprocess.run(
-        [os.environ["PROGRAM"], "--json"], input="\n\n".join(card for card, _ in typed).encode(),
+        [os.environ["PROGRAM"], "--json"], input="\n\n".join(cards).encode(),
         stdout=subprocess.PIPE, check=True, timeout=120,
     ).stdout
     records = [line for line in map(json.loads, output.splitlines()) if line["type"] == "record"]
-    assert len(records) == len(typed)
+    assert len(records) == len(cards)
+    return records
+
+
+def check_joined_cards():
+    """Any two books with no blank line between them have to be listed, however they're typed."""
+    cards = [
+        type_card(book, typist)[0] for book in books_in("studied.txt") for typist in TYPISTS.values()
+    ]
+    pairs = [first + end + second for first in cards for end in ["\n", ".\n"] for second in cards]
+    unlisted = [pair for pair, record in zip(pairs, read(pairs)) if not record["doubtful"]]
+    assert not unlisted, f"{len(unlisted)} of {len(pairs)} aren't listed, such as {unlisted[:5]}"
+
+
+def measure(name):
+    """Returns the counts for a file. It prints only studied cards, to keep the others unseen."""
+    typed = [type_card(book, typist) for book in books_in(name) for typist in TYPISTS.values()]
+    records = read([card for card, _ in typed])
 
     counts = {"cards": len(typed), "listed": 0, "misread": 0, "misread and not listed": 0}
     for (card, fields), record in zip(typed, records):
@@ -69,6 +87,7 @@ def measure(name):
     return counts
 
 
+check_joined_cards()
 assert measure("studied.txt") == {
     "cards": 160, "listed": 20, "misread": 16, "misread and not listed": 0,
 }
