@@ -26,6 +26,7 @@
 - An unfinished year keeps its dashes, as in "19--" and "1987-". If they can't be told from the dash of the next area, as in "1987- 3 v.", the card is doubtful. "1987--3 v." is simply 1987.
 - Divisions agree on a field, and it gets no star, only if they all have it at the same place on the card.
 - After the physical details, a series or a note, unrecognized text that follows a dash is a note. Before them, it's a remainder. But a dash with no period, and without a space on each side, may stay in its field. The card is then doubtful, unless that field is a title or a note.
+- Two cards with no blank line between them get one record. It's doubtful if both have details like "London : Dent, 1906", unless those are in a note that starts in a known way, such as "Originally published".
 - A card with no words at all is one remainder.
 - If `--review` names the file that standard output goes to, the list is printed after the records.
 - A run whose standard output or `--review` is one of its inputs is refused. With `>`, the shell has already emptied that file.

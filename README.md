@@ -86,6 +86,7 @@ A card is doubtful for any of these reasons, given here by their names in JSON:
 | `stray_bracket` | A square bracket has no partner |
 | `no_publisher`, `no_date` | That field wasn't found |
 | `odd_date` | The date has other words in it, or may be cut short |
+| `second_card` | There are two sets of publication details, as when a blank line is missing |
 
 ## How often it's right
 **A card can be misread and not be listed.** For instance, on a card with no spaced colon,

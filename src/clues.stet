@@ -83,7 +83,7 @@ fn number_in_date(word: Word) -> Int? {
 }
 
 // Accepts 1987, c1987, 198-, 19-- and MDCCLX.
-fn is_year(card: Card, word: Word) -> Bool {
+pub fn is_year(card: Card, word: Word) -> Bool {
   if is_roman_year(word) { return true }
   number = number_in_date(word) else return false
   is_unfinished = card.chars.get(word.end) is some(next) and is_dash(next)

@@ -3,6 +3,7 @@ import ./cards { Card }
 import ./clues
 import ./fields { Field }
 import ./guesses { bracketing, brackets_pair_up }
+import ./imprints
 import ./meaning { has_no_words, words_in }
 import ./order { Slot }
 import ./scoring { Choice, Junction }
@@ -31,6 +32,7 @@ pub table Doubt  | message: Str {
   no_publisher   | "no publisher was found"
   no_date        | "no date was found"
   odd_date       | "the date has other words in it, or may be cut short"
+  second_card    | "there are two sets of publication details, so this may be two cards"
 }
 
 pub data Reading {
@@ -72,11 +74,12 @@ fn has_stray_bracket(card: Card) -> Bool {
   false
 }
 
+// `choices` are those of the first division.
 fn doubts_about(
+  card: Card,
+  junctions: [Junction],
+  choices: [Choice],
   divisions: [Division],
-  is_separator_kept: Bool,
-  is_bracket_stray: Bool,
-  is_date_odd: Bool,
 ) -> List<Doubt> {
   best = divisions[0]
   rival = divisions.get(1)
@@ -84,13 +87,15 @@ fn doubts_about(
     :tie => rival is some(other) and other.score == best.score
     :close_call => rival is some(other) and other.score < best.score
     :remainder => best.fields.any(field => field.slot.is_remainder())
-    :kept_separator => is_separator_kept
+    :kept_separator =>
+      keeps_a_separator(junctions, first_slot(card), choices) or card.has_spare_separator()
     :unused_slash => not best.has(:contributor)
       and best.fields.any(field => field.slot.area is :title and field.chars.has('/'))
-    :stray_bracket => is_bracket_stray
+    :stray_bracket => has_stray_bracket(card)
     :no_publisher => not best.has(:publisher)
     :no_date => not best.has(:date)
-    :odd_date => is_date_odd
+    :odd_date => has_odd_date(card, choices, best.fields)
+    :second_card => imprints.count(card, junctions) > 1
   })
 }
 
@@ -218,10 +223,7 @@ pub fn read(text: Str, limit: Limit) -> Reading {
     totals.allowed_is_conventional(junctions, first, paths[at].choices)
   }
 
-  is_separator_kept =
-    keeps_a_separator(junctions, first, paths[0].choices) or card.has_spare_separator()
-  is_date_odd = has_odd_date(card, paths[0].choices, divisions[0].fields)
-  doubts = doubts_about(divisions, is_separator_kept, has_stray_bracket(card), is_date_odd)
+  doubts = doubts_about(card, junctions, paths[0].choices, divisions)
   Reading { divisions, has_more: paths.size > limit, doubts }
 }
 

@@ -167,6 +167,14 @@ test "so are two whose second would pass for the first one's series and notes" {
   expect not doubts("{first} {second}").is_empty()
 }
 
+test "a note about an earlier printing isn't taken for a second card" {
+  note = each(
+    "Originally published: London : Murray, 1815",
+    "Reprint. Previously published: Bath : Acme, 1900",
+  )
+  expect doubts("Emma : letters, 1815 / Jane Austen. -- London : Dent, 1906. -- {note}") == []
+}
+
 test "a separator beside a title's own dash or slash still divides" {
   expect divisions("If elected-- : a history / by Mrs. B---- ; illustrated by Ann Lee") == [
     "title: If elected-- | subtitle: a history | contributor: by Mrs. B----"

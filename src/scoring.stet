@@ -95,7 +95,7 @@ pub fn closing(slot: Slot) -> Int {
 }
 
 // All that scoring needs to know about one mark.
-pub type Junction { kind: Kind, costs: Costs, clues: List<Clue>, is_in_aside: Bool }
+pub type Junction { kind: Kind, costs: Costs, pub readonly clues: List<Clue>, is_in_aside: Bool }
 
 fn is_short_code(word: Word) -> Bool { word.shape is :capitalized | :number and word.key.size <= 3 }
 
