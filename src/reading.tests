@@ -308,3 +308,14 @@ test "however the next area starts, a year never quietly loses or gains a dash" 
 
   expect misread == []
 }
+
+test "quotation marks shield just the marks between them" {
+  expect divisions("»Faust« : Studien zu »Werther«")
+    == ["title: »Faust« | subtitle: Studien zu »Werther«"]
+  title = each(
+    "„Liebe : eine Geschichte“ und andere",
+    `"...and ladies : a club"`,
+    `Singles (7" : a guide)`,
+  )
+  expect divisions(title)[0] == "title: {title}"
+}
