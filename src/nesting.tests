@@ -17,3 +17,45 @@ test "agrees with pairing by a stack" (steps: List<Step>) {
 
   expect paired_depths(steps, proof_only([])) == expected
 }
+
+table Aside | opener: Str | closer: Str {
+  unmarked  | ""          | ""
+  round     | "("         | ")"
+  straight  | `"`         | `"`
+  english   | "“"         | "”"
+  mixed     | "“"         | `"`
+  french    | "« "        | " »"
+  swiss     | "«"         | "»"
+  german    | "„"         | "“"
+  polish    | "„"         | "”"
+  reversed  | "»"         | "«"
+  swedish   | "”"         | "”"
+}
+
+table Start | text: Str {
+  word      | "a"
+  ellipsis  | "...a"
+  guess     | "[a]"
+  question  | "¿a?"
+}
+
+table Between | text: Str {
+  spaced      | " / "
+  tight       | "/"
+  inches      | ` 7" / `
+}
+
+test "a mark is in an aside exactly if it was typed inside one" (
+  parts: List<(Aside, Start, Between)>,
+) {
+  text = parts
+    .map(((aside, start, between)) => "{aside.opener}{start.text} : b{aside.closer}{between.text}")
+    .join("")
+
+  chars = text.char_list()
+  depths = aside_depths(chars)
+  places = List.filled_by(chars.size, at => at)
+  expect places.filter(at => chars[at] == ':').map(at => depths[at] > 0)
+    == parts.map(part => part.0 is not :unmarked)
+  expect places.all(at => chars[at] != '/' or depths[at] == 0)
+}
