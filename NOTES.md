@@ -20,7 +20,7 @@
 - A separator is in no field. Nor is the period that ends an area or the card, unless it follows an initial or a known abbreviation, or ends an ellipsis.
 - Two words have at most one separator between them. A period with a dash comes first, then a mark with a space on each side, so the dash of "If elected-- : a history" stays in the title. If a second one stands by itself, it stays in a field, and the card is doubtful.
 - A bracket with no partner stays where it was typed, and marks no words as guessed. A guess inside another guess is never divided.
-- Marks inside parentheses or double quotation marks count strongly as part of the words.
+- Marks inside parentheses or double quotation marks, including „…“, «…» and »…«, count strongly as part of the words.
 - Contributors are divided at semicolons only, so "A, B and C" is one field. A semicolon there nearly always divides, however it's spaced. Physical details and a series are each one field, with their own marks.
 - A date that runs on into other words, as in "1908. Lacks a map" or "1908, 300 p.", stays one field, and the card is doubtful.
 - An unfinished year keeps its dashes, as in "19--" and "1987-". If they can't be told from the dash of the next area, as in "1987- 3 v.", the card is doubtful. "1987--3 v." is simply 1987.

@@ -64,20 +64,53 @@ pub fn guess_depths(chars: [Char]) -> List<Int> {
   paired_depths(steps, proof_only(chars))
 }
 
-fn aside_step(chars: [Char], at: Size) -> Step {
-  match chars[at] {
-    '(' | '“' | '«' => 1
-    ')' | '”' | '»' => -1
-    '"' => if is_wordlike(chars, at + 1) and not is_wordlike(chars, at - 1) { 1 } else { -1 }
-    else => 0
-  }
+table parenthesis_step(char: Char) -> Step {
+  '('  => 1
+  ')'  => -1
+  else => 0
+}
+
+// A mark that opens a quotation in one language closes it in another: “a”, „a“, «a» and »a«.
+table can_close(opener: Char, closer: Char) -> Bool {
+  '"' or '“' or '”' or '„' | '"' or '”' => true
+  '„'                      | '“'        => true
+  '«' or '»'               | '»'        => true
+  '»'                      | '«'        => true
+  _                        | _          => false
 }
 
 fn is_wordlike(chars: [Char], at: Int) -> Bool {
   chars.get(at) is some(char) and (unicode.is_letter(char) or unicode.is_digit(char))
 }
 
+fn can_open_quotation(chars: [Char], at: Size) -> Bool {
+  match chars[at] {
+    '“' | '„' | '«' => true
+    '"' | '”' | '»' => not is_wordlike(chars, at - 1) and chars.get(at + 1) != ' '  // Not 7".
+    else => false
+  }
+}
+
+fn quotation_steps(chars: [Char]) -> List<Step> {
+  var steps = List<Step>.filled(chars.size, 0), open = List<Char>()
+  for at, char in chars {
+    // A straight mark at the start of a word begins a quotation inside the other.
+    is_inner = char == '"' and is_wordlike(chars, at + 1) and not is_wordlike(chars, at - 1)
+    if open.last() is some(opener) and can_close(opener, char) and not is_inner {
+      _ = open.pop()
+      steps[at] = -1
+    } else if can_open_quotation(chars, at) {
+      open.push(char)
+      steps[at] = 1
+    }
+  }
+
+  steps
+}
+
 // An aside is text in parentheses or quotation marks, whose punctuation is usually its own.
 pub fn aside_depths(chars: [Char]) -> List<Int> {
-  paired_depths(List.filled_by(chars.size, at => aside_step(chars, at)), proof_only(chars))
+  in_parentheses = paired_depths(chars.map(parenthesis_step), proof_only(chars))
+  in_quotations = paired_depths(quotation_steps(chars), proof_only(chars))
+  List.filled_by(chars.size + 1, at => in_parentheses[at] + in_quotations[at])
 }
