@@ -319,3 +319,8 @@ test "quotation marks shield just the marks between them" {
   )
   expect divisions(title)[0] == "title: {title}"
 }
+
+test "a figure dash starts an area" {
+  expect divisions("Emma. \u{2012} London : Dent, 1906.")
+    == ["title: Emma | place: London | publisher: Dent | date: 1906"]
+}
