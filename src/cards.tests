@@ -22,6 +22,13 @@ test "a dash can be typed in many ways" {
   expect marked("Emma {dash} London") == "Emma<dash>London"
 }
 
+// Unicode's run of hyphens and dashes, from U+2010 to U+2015, and its minus sign.
+test "no dash is taken for a word" {
+  dash = Char.of(each(each(u32(0x2010)..=0x2015), 0x2212)) else panic("it's a character")
+  expect marked("Emma. {dash} London") == "Emma<period_dash>London"
+  expect marked("Emma {dash} London") == "Emma<dash>London"
+}
+
 test "a short dash that touches a word is a hyphen" {
   expect marked("Slaughterhouse-five 1914–1918") == "Slaughterhouse<hyphen>five 1914<hyphen>1918"
   expect marked("J.-P") == "J.<hyphen>P"
