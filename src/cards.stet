@@ -112,7 +112,7 @@ fn dash_sign(previous: Word, gap: [Char], start: Size) -> Sign? {
   own_dashes = if follows_number { dashes_of_year(previous, gap[..end]) } else { 0 }
   if own_dashes > 0 { return Sign { kind: :dash, start: own_dashes, end } }
 
-  is_short = end == start + 1 and gap[start] is '-' | '‐' | '–'
+  is_short = end == start + 1 and words.is_short_dash(gap[start])
   spaces_start = start_of_run(gap, start, is_space)
   if spaces_start > 0 and gap[spaces_start - 1] == '.' {
     period = spaces_start - 1

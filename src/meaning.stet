@@ -1,7 +1,8 @@
 // What the claims mean by a card's words. This is written apart from the code, and is never built.
 
 pub spec fn is_word_char(char: Char) -> Bool {
-  char is not ' ' | ':' | '/' | ';' | '=' | ',' | '.' | '[' | ']' | '-' | '‐' | '–' | '—' | '―'
+  char is not ' ' | ':' | '/' | ';' | '=' | ',' | '.' | '[' | ']'
+    and char is not '-' | '\u{2010}'..='\u{2015}' | '\u{2212}'  // These are the dashes.
 }
 
 pub spec fn has_no_words(chars: [Char], start: Int, end: Int) -> Bool {

@@ -44,7 +44,7 @@ pub fn card_text(first: Phrase, rest: [(Joint, Phrase)]) -> Text {
 pub fn words_and_guesses(text: Str) -> List<(Text, Bool)> {
   var found = List<(Text, Bool)>(), open = List<Int>(), word = ""
   for char in "{text} ".chars {
-    if not " :/;=,.[]-‐–—―".char_list().has(char) {
+    if not " :/;=,.[]-‐‑‒–—―−".char_list().has(char) {
       word.push_char(char)
       continue
     }

@@ -3,7 +3,10 @@
 import unicode
 import ./meaning { has_no_words, is_word_char }
 
-pub fn is_dash(char: Char) -> Bool { char is '-' | '‐' | '–' | '—' | '―' }
+// These are the hyphens, the figure dash, the en dash and the minus sign.
+pub fn is_short_dash(char: Char) -> Bool { char is '-' | '\u{2010}'..='\u{2013}' | '\u{2212}' }
+
+pub fn is_dash(char: Char) -> Bool { is_short_dash(char) or char is '—' | '―' }
 
 // Only these characters can ever be left out from between two fields.
 pub fn is_punctuation(char: Char) -> Bool {
