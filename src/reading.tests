@@ -223,6 +223,12 @@ test "a note that runs into the date or the author is a doubt" {
   ).is_empty()
 }
 
+test "a dash in a name doesn't cost the card its author" {
+  name = each("Antoine de St.-Exupéry", "Jane Austen--Large print")
+  expect divisions("Vol de nuit/{name}.--Paris:Gallimard,1931.")[0]
+    .contains("contributor: {name} |")
+}
+
 // Whether the record has this field exactly, or else a person is asked.
 fn is_right_or_listed(card: Str, slot: Slot, text: Str) -> Bool {
   reading = read(card, 2)

@@ -85,6 +85,7 @@ table is_odd_in(slot: Slot, kind: Kind, is_before_year: Bool) -> Bool {
 }
 
 // A title or a note can have a dash of its own. In any other field, it has probably ended the area.
+// It costs less than the marks above, since a name can have one too: "St.-Exupéry".
 fn is_odd_dash(slot: Slot, kind: Kind) -> Bool {
   kind is :dash and slot is not :title | :parallel_title | :subtitle | :note
 }
@@ -143,8 +144,9 @@ pub fn junctions(card: Card) -> List<Junction> {
 pub fn Junction.keep_points(self, slot: Slot) -> Int {
   if @is_in_aside or is_usual_in(slot, @kind) { return 0 }
 
-  is_odd = is_odd_in(slot, @kind, @clues.has(:year)) or is_odd_dash(slot, @kind)
-  -Int(@costs.keep) - if is_odd { 5 } else { 0 }
+  if is_odd_dash(slot, @kind) { return -Int(@costs.keep) - 2 }
+
+  -Int(@costs.keep) - if is_odd_in(slot, @kind, @clues.has(:year)) { 5 } else { 0 }
 }
 
 // Once the book has been described, anything after a dash is a note, unless it looks like an area
