@@ -330,3 +330,6 @@ test "a figure dash starts an area" {
   expect divisions("Emma. \u{2012} London : Dent, 1906.")
     == ["title: Emma | place: London | publisher: Dent | date: 1906"]
 }
+
+expect divisions("Emma. -- London : Dent, Oct. 1906")
+  == ["title: Emma | place: London | publisher: Dent | date: Oct. 1906"]
