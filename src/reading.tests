@@ -333,3 +333,13 @@ test "a figure dash starts an area" {
 
 expect divisions("Emma. -- London : Dent, Oct. 1906")
   == ["title: Emma | place: London | publisher: Dent | date: Oct. 1906"]
+
+test "every month, in full or abbreviated, stays with its year" {
+  months = "January February March April May June July August September October November December"
+  month = months.words().list()[each(0..12)]
+  short = if month == "May" { "May" } else { "{month.first_bytes(3)}." }
+  date = "{each("{month}", short, "Sept.")} 1906"
+  expect divisions("Emma. -- London : Dent, {date}")
+    == ["title: Emma | place: London | publisher: Dent | date: {date}"]
+  expect doubts("Emma. -- London : Dent, {date}") == []
+}
