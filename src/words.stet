@@ -98,6 +98,7 @@ const abbreviations = vocabulary("""
   mr mrs ms dr prof st ste mt ft jr sr co inc ltd bros corp dept univ pub publ assoc soc govt
   pp vol vols no nos pt pts cm mm ca ser pbk hbk bibl port ports facsim facsims diagrs
   mass conn calif pa va md mich minn wis ind tenn tex fla ont eng
+  jan feb mar apr jun jul aug sep sept oct nov dec
   """)
 
 // Whether a period after this word belongs to it.
