@@ -62,8 +62,12 @@ Name any number of files, or none to read standard input.
 
     tmp/cardreader --json --review tmp/doubtful.jsonl examples/cards.txt > tmp/records.jsonl
 
-It exits with 0 even if some cards are doubtful, with 2 for a wrong option or a file that can't be
-read, and with 3 if output couldn't be written. 100,000 cards take about four seconds.
+It exits with 0 even if some cards are doubtful, with 2 for a wrong option, a file that can't be
+read or an output that's one of the inputs, and with 3 if output couldn't be written. 100,000 cards
+take about five seconds.
+
+**`--review` replaces any other file that it names,** even a file of cards. So don't name one that
+you pipe in, and don't leave out the list's name, as in `--review *.txt`.
 
 ## How it decides
 The labels, in their conventional order, are title, parallel title, subtitle, contributor, edition,
@@ -96,7 +100,7 @@ A card is doubtful for any of these reasons, given here by their names in JSON:
 |-|-|-:|-:|-:|
 | 200, of 50 real books | No | 21 | 14 | 2 |
 | 160, of 40 other books | Yes | 20 | 16 | 0 |
-| 20,000 made-up ones | Yes | 3,672 | 754 | 0 |
+| 20,000 made-up ones | Yes | 3,753 | 754 | 0 |
 
 Only the first row says anything about new cards, and it's a small sample. The books were described
 from memory, mostly in English, and each is typed in four regular ways. No library's own cards have
@@ -132,17 +136,24 @@ or a bad weight, would leave them true.
 - A card with a second division, or with a remainder in its record, has a doubt.
 - Adding a card to the output adds one record, and one entry to the list exactly if it has a doubt.
   What that record and entry say is only tested.
-- A file is saved only once the system has said that it's none of the inputs. That doesn't cover a
-  file that's swapped during the run, or a shell that sends standard output to an input. (That it's
-  the file that `--review` names is checked at run time, by the limits in package.stet.)
+- The list is saved only once the system has said that its file is none of the inputs, and isn't
+  where the records go. (That it's the file that `--review` names is checked at run time, by the
+  limits in package.stet.)
+- If standard output is found to be a file, records are printed only once the system has said that
+  it's none of the inputs.
+
+The last two don't cover cards that come through a pipe, or a file that's swapped during the run.
 
 **Only tested:**
 - Finding the marks, the clues, the weights and the other doubts, by examples and by the counts
   under "How often it's right".
-- That a stray bracket, and the punctuation inside a field, stay as they were typed.
+- That a stray bracket, the dashes of an unfinished year, and the punctuation inside a field stay as
+  they were typed.
+- That a card is listed if its date runs on, or if it's two cards with no blank line between them.
 - Splitting a file into cards, against a plain model, and that every card reaches the output.
 - What's printed. Generated cards go through the command, and its records, list and JSON are read
   back, to see that every word, guess, doubt, division and star is there.
+- Finding out whether standard output is a file.
 - That `--review` saves the whole list or none of it, under simulated crashes and disk failures.
 - That the program doesn't panic, on generated and damaged input and on some enormous cards.
 

@@ -11,7 +11,7 @@ pub table Kind | rank: Int {
   colon        | 4
   equals       | 4
   semicolon    | 3
-  dash         | 2  // Beside one of those, it's usually part of the words: "If elected--:a history".
+  dash         | 2  // Beside one of those, it's usually the title's own: "If elected--:a history".
   comma        | 1
   hyphen       | 0
   period       | 0

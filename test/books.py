@@ -61,9 +61,8 @@ def read(cards):
 
 def check_joined_cards():
     """Any two books with no blank line between them have to be listed, however they're typed."""
-    cards = [
-        type_card(book, typist)[0] for book in books_in("studied.txt") for typist in TYPISTS.values()
-    ]
+    books = books_in("studied.txt")
+    cards = [type_card(book, typist)[0] for book in books for typist in TYPISTS.values()]
     pairs = [first + end + second for first in cards for end in ["\n", ".\n"] for second in cards]
     unlisted = [pair for pair, record in zip(pairs, read(pairs)) if not record["doubtful"]]
     assert not unlisted, f"{len(unlisted)} of {len(pairs)} aren't listed, such as {unlisted[:5]}"
