@@ -98,6 +98,20 @@ test "--review never replaces an input" with scenarios {
   })
 }
 
+fn refusal(name: Str) -> CommandResult {
+  message = "--review won't replace {name}, which isn't an earlier list of doubtful cards"
+  CommandResult { exit_code: 2, stderr: "cardreader: {message}\n" }
+}
+
+test "--review never replaces cards that are piped in, or that it takes for its list"
+    with scenarios {
+  with_tool(() => {
+    expect run_command("--review a b") == refusal("a")
+    expect run_command("--review a", input: emma) == refusal("a")
+    expect read_file("a") == emma
+  })
+}
+
 test "whatever fails, the saved list is the old one or the new one" with scenarios {
   with_tool(() => {
     write_file("list", "old")
