@@ -1,6 +1,7 @@
 // These tests run the real main on a simulated machine.
 import server/scenarios {
-  CommandResult, check_all_or_nothing, read_file, run_command, start_command, write_file,
+  CommandResult, check_all_or_nothing, main_host, read_file, read_file_bytes, run_command,
+  start_command, write_file,
 }
 import json { Json }
 import unicode
@@ -95,6 +96,9 @@ test "--review never replaces an input" with scenarios {
     expect run_command("a b --review ./b")
       == CommandResult { exit_code: 2, stderr: "cardreader: --review names one of the inputs\n" }
     expect read_file("b") == victor
+
+    write_file("list", each("", review_list))
+    expect run_command("a list --review list").stderr.contains("one of the inputs")
   })
 }
 
@@ -335,4 +339,115 @@ test "any one doubt is enough to put a card on the list" with scenarios {
     expect printout.parse(run_command("a b").stdout).reviews.map(review => review.doubts)
       == reading.Doubt.all.map(doubt => List.filled(1, "{doubt.message}"))
   })
+}
+
+// Tries to save each form of the list over these contents, with and without piping them in.
+fn expect_not_replaced(contents: [u8]) {
+  write_file("kept", contents)
+  for options in ["--review kept", "--json --review kept"] {
+    expect run_command("{options} a") == refusal("kept")
+    expect run_command(options, input: contents.utf8_lossy()) == refusal("kept")
+  }
+
+  expect read_file_bytes("kept") == copy contents
+}
+
+// Saves each form of the list over these contents, which should be like saving it to a new file.
+fn expect_replaced(contents: [u8]) {
+  for at, options in ["a b", "a b --json"] {
+    write_file("list", contents)
+    expect run_command("{options} --review list") == run_command("{options} --review new{at}")
+    expect read_file("list") == read_file("new{at}")
+  }
+}
+
+test "--review replaces no drawn card or record, and any list of them" (
+  first: Phrase,
+  rest: List<(Joint, Phrase)>,
+) with scenarios {
+  card = card_text(first, rest)
+  with_tool(() => {
+    expect_not_replaced(card.bytes)
+    for options in ["--review earlier", "--json --review earlier"] {
+      expect_not_replaced(run_command(options, input: card).stdout.bytes)
+      expect_replaced(read_file_bytes("earlier") else panic("it was just saved"))
+    }
+  })
+}
+
+test "a list can be replaced whatever text its cards have" (text: Text) with scenarios {
+  with_tool(() => {
+    expect run_command("--json --review earlier", input: "Dune: Messiah {text}").exit_code == 0
+    expect_replaced(read_file_bytes("earlier") else panic("it was just saved"))
+  })
+}
+
+test "--review replaces an empty file, or one whose first line is a list's" with scenarios {
+  contents = each(
+    "",
+    "Doubtful cards: 0 of 0",
+    "Doubtful cards: 12 of 345\r\n\r\nChecked by Ann\r\n",
+    "\u{feff}Doubtful cards: 1 of 2\n",
+    "Doubtful cards: 1 of 99999999999999999999999\n",
+    `{"type":"review"}`,
+    ` { "line": 1, "type": "review" }` + "\r\nChecked by Ann\r\n",
+  )
+
+  with_tool(() => expect_replaced(contents.bytes))
+}
+
+test "it replaces nothing that only resembles a list" with scenarios {
+  contents = each(
+    "\n",
+    "\u{feff}",
+    "\n{emma}",
+    "\n{review_list}",
+    records + review_list,
+    "Doubtful cards: a history / by Ann Lee",
+    "Doubtful cards: 1 of 2 / by Ann Lee",
+    "Doubtful cards: 1 of 2 of 3",
+    "Doubtful cards: one of 2",
+    "Doubtful cards: 1 of ",
+    "Doubtful cards:  of 2",
+    "Doubtful cards: 12",
+    `{"type":"review"} / by Ann Lee`,
+    `{"type":"review"`,
+    `{"type":"reviews"}`,
+    `{"type":["review"]}`,
+    `{"card":{"type":"review"}}`,
+    `[{"type":"review"}]`,
+    `"review"`,
+  )
+
+  with_tool(() => expect_not_replaced(contents.bytes))
+}
+
+test "nor cards that aren't UTF-8" with scenarios {
+  with_tool(() => expect_not_replaced(concat(["Bront", [u8(0xeb)]])))
+}
+
+test "nor a file that it can't read" with scenarios {
+  with_tool(() => {
+    write_file("list", review_list)
+    main_host().edit_disk(disk => { disk.fixed_mode = 0o200 })  // Files can only be written.
+    expect run_command("--review list", input: emma)
+      == CommandResult { exit_code: 2, stderr: "cardreader: \"list\": access is denied\n" }
+    expect read_file("list") == review_list
+  })
+}
+
+test "nor cards that reach the file while they're piped in, as through tee" with scenarios {
+  with_tool(() => {
+    process = start_command("--review copy")
+    process.type_text(emma)
+    expect process.wait_for_exit(1s) is none
+    write_file("copy", emma)
+    process.close_input()
+    expect process.wait_for_exit(1m) == 2 and process.stdout() == ""
+    expect read_file("copy") == emma
+  })
+}
+
+test "the refusal doesn't wait for cards to be typed" with scenarios {
+  with_tool(() => expect start_command("--review a").wait_for_exit(1m) == 2)
 }

@@ -42,13 +42,31 @@ expect_exit 2 "$PROGRAM" --review in < in
 expect_text err 'one of the inputs'
 cmp in original
 
-# Nor are the records sent to the cards, or lost under the doubtful list.
+# They're safe if they come through a pipe too, or if they aren't read at all.
+cat in | expect_exit 2 "$PROGRAM" --review in
+expect_text err "won't replace in,"
+expect_exit 2 "$PROGRAM" --review link original
+expect_text err "won't replace link,"
+cmp in original
+
+# A device or a named pipe takes the list, and isn't read first.
+expect_exit 0 "$PROGRAM" in --review /dev/null
+mkfifo pipe
+timeout 60 cat pipe > piped &
+expect_exit 0 timeout 60 "$PROGRAM" in --review pipe
+wait
+expect_text piped 'Doubtful cards: 0 of 1'
+
+# The records aren't sent to the cards, or lost under the doubtful list.
 expect_exit 0 "$PROGRAM" in --review out
 diff expected out
 expect_exit 2 sh -c '"$PROGRAM" in >> link'
 expect_text err 'one of the inputs'
 expect_exit 2 sh -c '"$PROGRAM" < in >> in'
 cmp in original
+echo earlier > log
+expect_exit 0 sh -c '"$PROGRAM" in --review log >> log'
+{ echo earlier; cat expected; } | diff - log
 expect_exit 0 "$PROGRAM" in --review /dev/stdout
 diff expected out
 expect_exit 0 sh -c '"$PROGRAM" < /dev/null > /dev/null'
