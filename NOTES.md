@@ -5,7 +5,6 @@
 - **What about a guess that covers several fields,** as in `[London : Penguin], 1987`? Each field gets brackets of its own: `[London]` and `[Penguin]`. This is the only case in which a field has a character that wasn't typed there.
 - **What about the areas that the spec doesn't name?** Its conventions are ISBD's, so the rest follow ISBD too: parallel titles, physical details, series, notes and ISBNs have labels. An author's heading above the description isn't recognized, and is read as part of the title.
 - **How many cards may be misread without being listed?** The spec doesn't say, and it can't be none (README.md has the counts). Listing more cards would catch more, at the cost of more reviewing. A sample of the libraries' own cards would settle it.
-- **Should `--review` refuse to replace a file that isn't an earlier list?** It replaces any file that isn't one of the run's inputs, as other tools' output options do. So `cardreader --review *.txt`, and `cat a | cardreader --review a`, destroy a library's file, against rule 6. Refusing would stop that, but the list could then no longer be saved over an arbitrary file.
 - **Do any libraries type full-width punctuation,** such as `：`, `／` and `［ ］`? Those count as part of the words. Such a card may be left undivided without being listed, and a guess in those brackets can be cut in two. Reading them as marks would change what the proofs call a word and a guess.
 
 ## Rules that must always hold
@@ -14,7 +13,7 @@
 3. If another division scores as well, my card is on the doubtful list, and I'm shown both.
 4. A word that the cataloger put in square brackets is still in square brackets, and no other word is.
 5. Every card gets one record, and a card with a remainder is always on the doubtful list.
-6. The files that the libraries sent are never changed. (The question about `--review` above is the known gap.)
+6. The files that the libraries sent are never changed. `--review` never replaces a file of cards, however those cards reach the command, and even if they don't.
 
 ## Other rules
 - The record of a tied card is the first division in the list. At the first mark where tied divisions differ, it's the one that keeps the mark among the words, if either does.
@@ -32,5 +31,6 @@
 - A card with no words at all is one remainder.
 - If `--review` names the file that standard output goes to, the list is printed after the records.
 - A run whose standard output or `--review` is one of its inputs is refused. With `>`, the shell has already emptied that file.
+- Only its first line says whether a file is an earlier list, so whatever was added below that is replaced with it. That line may have a byte order mark or end in CR LF. A file of only blank lines isn't empty.
 - A file that isn't UTF-8 is refused with its line, and nothing is written for any file.
 - In text output, a control character is spelled out, as in `<U+001B>`. JSON has it exactly.

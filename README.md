@@ -63,11 +63,12 @@ Name any number of files, or none to read standard input.
     tmp/cardreader --json --review tmp/doubtful.jsonl examples/cards.txt > tmp/records.jsonl
 
 It exits with 0 even if some cards are doubtful, with 2 for a wrong option, a file that can't be
-read or an output that's one of the inputs, and with 3 if output couldn't be written. 100,000 cards
-take about five seconds.
+read or an output that's refused, and with 3 if output couldn't be written. 100,000 cards take about
+five seconds.
 
-**`--review` replaces any other file that it names,** even a file of cards. So don't name one that
-you pipe in, and don't leave out the list's name, as in `--review *.txt`.
+`--review` replaces a regular file only if it's empty or an earlier list, in either form. That's a
+file whose first line is `Doubtful cards: N of M`, or is a JSON object whose `type` is `review`. Any
+other is refused and left as it was, and so is an input, whatever it holds.
 
 ## How it decides
 The labels, in their conventional order, are title, parallel title, subtitle, contributor, edition,
@@ -139,10 +140,13 @@ or a bad weight, would leave them true.
 - The list is saved only once the system has said that its file is none of the inputs, and isn't
   where the records go. (That it's the file that `--review` names is checked at run time, by the
   limits in package.stet.)
+- The list is saved only if its file passed the latest check of what it holds. The check itself,
+  and that it's made again once the cards have been read, are only tested.
 - If standard output is found to be a file, records are printed only once the system has said that
   it's none of the inputs.
 
-The last two don't cover cards that come through a pipe, or a file that's swapped during the run.
+The last three don't cover a file that's changed or swapped after it's checked. Nor is printing
+refused onto a file whose cards come through a pipe, as in `cat a | cardreader >> a`.
 
 **Only tested:**
 - Finding the marks, the clues, the weights and the other doubts, by examples and by the counts

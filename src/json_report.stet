@@ -50,3 +50,8 @@ pub fn review(entry: Entry) -> Text {
 
   json.encode(line) + "\n"
 }
+
+pub fn is_review(line: Str) -> Bool {
+  parsed = json.parse(line) catch _ { return false }
+  parsed.at("type").as_text() == "review"
+}

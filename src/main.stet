@@ -72,6 +72,23 @@ fn is_an_input(output: Path, files: [cli.File]) -> Bool {
   false
 }
 
+// Whether saving the list here would lose nothing but an earlier list.
+fn can_take_list(path: Path) -> Bool {
+  if io.stat(path)?.kind != :file { return true }  // Reading a pipe or a terminal would block.
+
+  var file = io.reader(path)
+  file.fill(1) == 0 or (file.read_line() is some(line) and batch.starts_review_list(line))
+}
+
+inline fn check_replaceable(review: Path?) {
+  path = review else return
+  is_safe = can_take_list(path) catch e { fail Failure { exit_code: bad_input, message: "{e}" } }
+  if not is_safe {
+    message = "--review won't replace {path}, which isn't an earlier list of doubtful cards"
+    fail Failure { exit_code: bad_input, message }
+  }
+}
+
 // Refuses an output that would change an input. Returns where to save the doubtful list, or none if
 // it's to be printed.
 inline fn check_outputs(options: Options) -> Path? {
@@ -104,6 +121,11 @@ fn run(options: Options) {
     out is some(path) and io.is_same_file(path, standard_output()) returned false
   }
 
+  // Nor over any file that, when it was last looked at, held something other than a list.
+  claim before io.save_or_print(out, _) {
+    out is some(path) and last can_take_list(path) returned true
+  }
+
   // And the records are never printed into a file that the libraries sent.
   claim before io.with_stdout(_) {
     prints_to_file returned false
@@ -120,10 +142,13 @@ fn run(options: Options) {
     fail Failure { exit_code: bad_input, message: "{e}" }
   }
 
+  check_replaceable(review)
+
   var cards = Batch(if options.json { :json } else { :text }, options.divisions)
   if options.files.is_empty() { add_input(edit cards, "stdin", none) }
   for file in options.files { add_input(edit cards, file.text(), file.path()) }
 
+  check_replaceable(review)  // Cards may have reached that file meanwhile, as they do through tee.
   write(cards, review) catch e {
     fail Failure { exit_code: lost_output, message: "the output is incomplete: {e}" }
   }

@@ -118,7 +118,7 @@ test "--review never replaces cards that are piped in, or that it takes for its 
 
 test "whatever fails, the saved list is the old one or the new one" with scenarios {
   with_tool(() => {
-    write_file("list", "old")
+    write_file("list", "Doubtful cards: 0 of 0\n")
     check_all_or_nothing("a b --review list")
   })
 }
@@ -428,8 +428,8 @@ test "nor cards that aren't UTF-8" with scenarios {
 
 test "nor a file that it can't read" with scenarios {
   with_tool(() => {
+    main_host().edit_disk(disk => { disk.fixed_mode = 0o200 })  // New files can only be written.
     write_file("list", review_list)
-    main_host().edit_disk(disk => { disk.fixed_mode = 0o200 })  // Files can only be written.
     expect run_command("--review list", input: emma)
       == CommandResult { exit_code: 2, stderr: "cardreader: \"list\": access is denied\n" }
     expect read_file("list") == review_list

@@ -57,6 +57,16 @@ pub fn review_heading(doubtful_count: Int, card_count: Int) -> Text {
   "Doubtful cards: {doubtful_count} of {card_count}\n"
 }
 
+fn is_number(text: Str) -> Bool {
+  not text.is_empty() and text.bytes.all(byte => byte.is_digit())
+}
+
+pub fn is_review_heading(line: Str) -> Bool {
+  counts = line.strip_prefix("Doubtful cards: ") else return false
+  (doubtful_count, some(card_count)) = counts.cut_text(" of ") else return false
+  is_number(doubtful_count) and is_number(card_count)
+}
+
 // Shows every division in full, with a star beside the fields that they don't agree on.
 pub fn review(entry: Entry) -> Text {
   var text = "\n{entry.source()}\n  card: {printable(entry.card.text)}\n"

@@ -71,7 +71,7 @@ expect_exit 0 "$PROGRAM" in --review /dev/stdout
 diff expected out
 expect_exit 0 sh -c '"$PROGRAM" < /dev/null > /dev/null'
 
-echo old > list
+echo 'Doubtful cards: 0 of 0' > list
 cat in | expect_exit 0 "$PROGRAM" --review list
 expect_text list 'Doubtful cards: 0 of 1'
 expect_exit 0 "$PROGRAM" --review list < in
