@@ -343,3 +343,17 @@ test "every month, in full or abbreviated, stays with its year" {
     == ["title: Emma | place: London | publisher: Dent | date: {date}"]
   expect doubts("Emma. -- London : Dent, {date}") == []
 }
+
+test "a title or a name that's spelled like a month doesn't keep the card's period" {
+  expect divisions("El viejo y el mar. -- Barcelona : Planeta, 1975.")
+    == ["title: El viejo y el mar | place: Barcelona | publisher: Planeta | date: 1975"]
+  expect divisions("Poems / by Li Jun. -- London : Dent, 1906.")
+    == ["title: Poems | contributor: by Li Jun | place: London | publisher: Dent | date: 1906"]
+}
+
+test "a run of months keeps its periods" {
+  card = "Rainfall tables, Jan.-Dec. -- London : Dent, Sept. 1950."
+  expect divisions(card)
+    == ["title: Rainfall tables, Jan.-Dec. | place: London | publisher: Dent | date: Sept. 1950"]
+  expect doubts(card) == []
+}
