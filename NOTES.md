@@ -18,7 +18,7 @@
 ## Other rules
 - The record of a tied card is the first division in the list. At the first mark where tied divisions differ, it's the one that keeps the mark among the words, if either does.
 - A card's lines are joined with a space, and any run of white space becomes one space. A word that was hyphenated across lines isn't rejoined.
-- A separator is in no field. Nor is the period that ends an area or the card, unless it follows an initial or a known abbreviation, or ends an ellipsis.
+- A separator is in no field. Nor is the period that ends an area or the card, unless it follows an initial or a known abbreviation, or ends an ellipsis. README.md has the rule for a month's abbreviation. In that rule, any word that starts with a digit is a number, and a period that's all there is between a publisher and the date counts too, as in "Ediciones del Mar. 1975".
 - Two words have at most one separator between them. A period with a dash comes first, then a mark with a space on each side, so the dash of "If elected-- : a history" stays in the title. If a second one stands by itself, it stays in a field, and the card is doubtful.
 - A bracket with no partner stays where it was typed, and marks no words as guessed. A guess inside another guess is never divided.
 - Marks inside parentheses or double quotation marks, including „…“, «…» and »…«, count strongly as part of the words.

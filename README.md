@@ -79,6 +79,10 @@ Each mark can be kept among the words or can start a field that the order allows
 from how it was spaced, and from clues after it, such as a year, a name, "2nd ed." or a known place.
 The weights are in src/scoring.stet, and the word lists, mostly English, are in src/vocabulary.stet.
 
+A period that ends an area or the card stays after a month's abbreviation only if the word before
+that abbreviation is a number or another month. So "12 Oct." and "Jan.-Dec." keep it, and "El viejo
+y el mar" and "Li Jun" don't. Inside a field, as in "Sept. 1950", it always stays.
+
 A card is doubtful for any of these reasons, given here by their names in JSON:
 
 | Doubt | Meaning |

@@ -15,7 +15,7 @@ pub table Kind | rank: Int {
   comma        | 1
   hyphen       | 0
   period       | 0
-  abbreviation | 0  // The period that ends an abbreviation, and stays with it.
+  abbreviation | 0  // The period that ends an abbreviation, and usually stays with it.
 }
 
 // Which sides of a mark have a space.
@@ -96,6 +96,12 @@ fn is_period_of_words(previous: Word, gap: [Char], at: Size) -> Bool {
   (at == 0 and previous.is_abbreviation()) or (at >= 2 and gap[at - 2] == '.' == gap[at - 1])
 }
 
+// Whether it stays with those words even if their field ends there. That of "12 Oct." does, but
+// that of "Li Jun." is taken to be the card's own.
+fn stays_at_end(previous: Word, gap: [Char], at: Size) -> Bool {
+  is_period_of_words(previous, gap, at) and not (at == 0 and previous.is_lone_month)
+}
+
 // How many of the dashes straight after a number are its own, because a whole dash follows them, as
 // in "19----3 v." and "1987-—3 v." Three hyphens are one dash, unless the number is a decade.
 fn dashes_of_year(number: Word, dashes: [Char]) -> Size {
@@ -124,7 +130,11 @@ fn dash_sign(previous: Word, gap: [Char], start: Size) -> Sign? {
     is_ellipsis = period > 0
     may_be_name = is_short and gap.size == 2 and previous.shape is :capitalized
     if may_be_name and previous.is_single_letter() { return Sign { kind: :hyphen, start, end } }
-    return Sign { kind: if is_ellipsis or may_be_name { :dash } else { :period_dash }, start, end }
+    return Sign {
+      kind: if is_ellipsis or may_be_name { :dash } else { :period_dash },
+      start: if stays_at_end(previous, gap, period) { start } else { period },
+      end,
+    }
   }
 
   is_spaced = spaces_start < start and gap.get(end) == ' '
@@ -138,7 +148,8 @@ fn sign_at(previous: Word, gap: [Char], at: Size) -> Sign? {
 
   if gap[at] == '.' {
     if is_period_of_words(previous, gap, at) {
-      return Sign { kind: :abbreviation, start: at + 1, end: at + 1 }
+      start = if stays_at_end(previous, gap, at) { at + 1 } else { at }
+      return Sign { kind: :abbreviation, start, end: at + 1 }
     }
 
     return Sign { kind: :period, start: at, end: at + 1 }
@@ -226,7 +237,7 @@ fn find_marks(chars: [Char], card_words: [Word], guess_depths: [Int]) -> List<Ma
 fn end_of_description(chars: [Char], card_words: [Word]) -> Size {
   last = card_words.last() else return chars.size
   gap = chars[last.end..]
-  if gap.last() != '.' or is_period_of_words(last, gap, gap.size - 1) { return chars.size }
+  if gap.last() != '.' or stays_at_end(last, gap, gap.size - 1) { return chars.size }
   last.end + start_of_run(gap, gap.size - 1, is_space)
 }
 

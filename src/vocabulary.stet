@@ -46,11 +46,8 @@ pub const publisher_words = vocabulary("""
 
 pub const no_date = vocabulary("n_d s_d s_a date_of_publication")
 
-pub const before_year = vocabulary("""
-  c ca circa copyright between not before after printed
-  january february march april may june july august september october november december
-  jan feb mar apr jun jul aug sep sept oct nov dec
-  """)
+pub const before_year =
+  vocabulary("c ca circa copyright between not before after printed").union(words.months)
 
 // The other words that a date can have, as in "1987 [i.e. 1988]" and "n.d."
 pub const in_date = vocabulary("i e or and to printing n d s a date of publication identified")

@@ -21,6 +21,8 @@ pub data Word {
   end: Size,
   key: Text,  // This is for looking it up: in lower case, with no symbols at its ends.
   shape: Shape,
+  // It's spelled like a month's abbreviation, but has no number or month before it: "Li Jun".
+  is_lone_month: Bool,
 }
 
 fn is_symbol(char: Char) -> Bool { unicode.is_punctuation_or_symbol(char) }
@@ -41,14 +43,17 @@ fn shape_of(bare: Str) -> Shape {
   :other
 }
 
-fn Word.new(chars: [Char], start: Size, end: Size) -> Word {
+fn Word.new(chars: [Char], start: Size, end: Size, earlier: [Word]) -> Word {
   claim result.start == start and result.end == end
 
   typed = text_of(chars[start..end])
   bare = unicode.trim_where(typed, is_symbol)
 
   // Catalogs often store an accent apart from its letter.
-  Word { start, end, key: unicode.nfc(unicode.lower(bare)), shape: shape_of(bare) }
+  key = unicode.nfc(unicode.lower(bare))
+  is_lone_month = short_months.has(key)
+    and not (earlier.last() is some(word) and (word.shape is :number or word.is_in(months)))
+  Word { start, end, key, shape: shape_of(bare), is_lone_month }
 }
 
 // Whether these words are in order, with only punctuation between them.
@@ -76,11 +81,11 @@ pub fn find(chars: [Char]) -> List<Word> {
     }
 
     if not is_punctuation(char) { continue }
-    if start < at { words.push(Word(chars, start, at)) }
+    if start < at { words.push(Word(chars, start, at, words)) }
     start = at + 1
   }
 
-  if start < chars.size { words.push(Word(chars, start, chars.size)) }
+  if start < chars.size { words.push(Word(chars, start, chars.size, words)) }
   words
 }
 
@@ -93,13 +98,18 @@ pub fn Word.is_single_letter(self) -> Bool {
   @shape is :capitalized | :lowercase and @key.char_count() == 1
 }
 
-const abbreviations = vocabulary("""
+const short_months = vocabulary("jan feb mar apr jun jul aug sep sept oct nov dec")
+
+pub const months = short_months.union(vocabulary("""
+  january february march april may june july august september october november december
+  """))
+
+const abbreviations = short_months.union(vocabulary("""
   ed eds edn éd aufl ausg rev enl corr abr augm repr tr trans comp introd illus ill col al etc
   mr mrs ms dr prof st ste mt ft jr sr co inc ltd bros corp dept univ pub publ assoc soc govt
   pp vol vols no nos pt pts cm mm ca ser pbk hbk bibl port ports facsim facsims diagrs
   mass conn calif pa va md mich minn wis ind tenn tex fla ont eng
-  jan feb mar apr jun jul aug sep sept oct nov dec
-  """)
+  """))
 
 // Whether a period after this word belongs to it.
 pub fn Word.is_abbreviation(self) -> Bool { @is_single_letter() or @is_in(abbreviations) }
