@@ -398,3 +398,18 @@ test "inside a field, it always keeps the period" {
   title = each("Report of Sept. last", "Jan.-Dec. tables", "El mar., y otros", "And then Jun...")
   expect divisions("{title} -- London : Dent, 1906.")[0].starts_with("title: {title} | place")
 }
+
+test "a dash straight after a semicolon or a colon starts an area" {
+  published = "place: London | publisher: Dent | date: 1906"
+  expect divisions("Emma / by Jane Austen;--London : Dent, 1906.")
+    == ["title: Emma | contributor: by Jane Austen; | {published}"]
+  expect divisions("Emma:{each("--", "—")}London : Dent, 1906.") == ["title: Emma: | {published}"]
+}
+
+expect doubts("Emma:--a novel. -- London : Dent, 1906.") == [:kept_separator]
+
+test "a dash straight before a colon is still the title's own" {
+  card = "If elected--:a history / by A. Smith. -- London : Dent, 1906."
+  expect divisions(card)[0].starts_with("title: If elected-- | subtitle: a history | contributor")
+  expect doubts(card) == []
+}
