@@ -1,3 +1,5 @@
+import ./samples { Joint, Phrase, card_text }
+
 fn shown(division: Division) -> Text {
   division.fields.map(field => "{field.slot.label}: {field.text()}").join(" | ")
 }
@@ -412,4 +414,60 @@ test "a dash straight before a colon is still the title's own" {
   card = "If elected--:a history / by A. Smith. -- London : Dent, 1906."
   expect divisions(card)[0].starts_with("title: If elected-- | subtitle: a history | contributor")
   expect doubts(card) == []
+}
+
+// Each division's score and fields, whatever spaces are inside those.
+fn unspaced_divisions(card: Str) -> List<(Int, Text)> {
+  read(card, 16).divisions.map(division => (division.score, shown(division).replace(" ", "")))
+}
+
+test "anywhere on a drawn card, a dash after a colon or a semicolon divides as if it were spaced" (
+  first: Phrase,
+  before: List<(Joint, Phrase)>,
+  next: Phrase,
+  after: List<(Joint, Phrase)>,
+) {
+  (left, right) = (card_text(first, before), card_text(next, after))
+  for mark in [":", ";"] {
+    for dash in ["--", "—"] {
+      expect unspaced_divisions("{left}{mark}{dash}{right}")
+        == unspaced_divisions("{left}{mark} {dash} {right}")
+    }
+  }
+}
+
+test "before any area, it gives the same record as a spaced dash, and no new doubt" {
+  areas: List<Text> = [
+    "Emma / by Jane Austen",
+    "2nd ed.",
+    "London : Dent, {each("1906", "1914-18", "19--", "n.d.")}",
+    "300 p.",
+    "(Classics)",
+    "Includes index",
+    "Spine damaged",
+    "ISBN 0140445773",
+  ]
+
+  at = each(1..areas.size)
+  left = areas[..at].join(". -- ") + each(":", ";")
+  right = areas[at..].join(". -- ")
+  tight = "{left}{each("--", "—")}{each("", " ")}{right}"
+  expect divisions(tight)[0] == divisions("{left} -- {right}")[0]
+  expect doubts(tight) == doubts("{left} -- {right}")
+}
+
+test "wherever such a dash starts no area, the card is listed" {
+  card = each(
+    "Emma#a novel. -- London : Dent, 1906.",
+    "Emma (Volume one#the start). -- London : Dent, 1906.",
+    "[Emma [one#two]]. -- London : Dent, 1906.",
+    "#Emma. -- London : Dent, 1906.",
+    "Emma# / Jane Austen. -- London : Dent, 1906.",
+    "Emma / Jane Austen#Ann Lee. -- London : Dent, 1906.",
+    "Emma. -- London#Dent, 1906.",
+    "Emma. -- London : Dent, 1906#",
+    "Emma. -- London : Dent, 1906. -- Contents#the early years",
+  )
+
+  expect not doubts(card.replace("#", each(":--", ";--", ":—", ";—"))).is_empty()
 }
