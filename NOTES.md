@@ -20,13 +20,14 @@
 - A card's lines are joined with a space, and any run of white space becomes one space. A word that was hyphenated across lines isn't rejoined.
 - A separator is in no field. Nor is the period that ends an area or the card, unless it follows an initial or a known abbreviation, or ends an ellipsis. README.md has the rule for a month's abbreviation. In that rule, any word that starts with a digit is a number, and a period that's all there is between a publisher and the date counts too, as in "Ediciones del Mar. 1975".
 - Two words have at most one separator between them. A period with a dash comes first, then a mark with a space on each side, so the dash of "If elected-- : a history" stays in the title. If a second one stands by itself, it stays in a field, and the card is doubtful.
+- A whole dash straight after a colon or a semicolon, as in "Austen;--London", counts as having a space on each side, and the colon or semicolon stays in the field before. If it starts no area, the card is doubtful, even where it's in a note or in parentheses. A single hyphen or en dash isn't a whole dash.
 - A bracket with no partner stays where it was typed, and marks no words as guessed. A guess inside another guess is never divided.
 - Marks inside parentheses or double quotation marks, including „…“, «…» and »…«, count strongly as part of the words.
 - Contributors are divided at semicolons only, so "A, B and C" is one field. A semicolon there nearly always divides, however it's spaced. Physical details and a series are each one field, with their own marks.
 - A date that runs on into other words, as in "1908. Lacks a map" or "1908, 300 p.", stays one field, and the card is doubtful.
 - An unfinished year keeps its dashes, as in "19--" and "1987-". If they can't be told from the dash of the next area, as in "1987- 3 v.", the card is doubtful. "1987--3 v." is simply 1987.
 - Divisions agree on a field, and it gets no star, only if they all have it at the same place on the card.
-- After the physical details, a series or a note, unrecognized text that follows a dash is a note. Before them, it's a remainder. But a dash with no period, and without a space on each side, may stay in its field. The card is then doubtful, unless that field is a title or a note.
+- After the physical details, a series or a note, unrecognized text that follows a dash is a note. Before them, it's a remainder. But a dash with no period, and without a space on each side, may stay in its field. The card is then doubtful, unless that field is a title or a note and the dash doesn't touch a colon or a semicolon before it.
 - Two cards with no blank line between them get one record. It's doubtful if both have details like "London : Dent, 1906", unless those are in a note that starts in a known way, such as "Originally published".
 - A card with no words at all is one remainder.
 - If `--review` names the file that standard output goes to, the list is printed after the records.

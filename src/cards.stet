@@ -11,7 +11,7 @@ pub table Kind | rank: Int {
   colon        | 4
   equals       | 4
   semicolon    | 3
-  dash         | 2  // Beside one of those, it's usually the title's own: "If elected--:a history".
+  dash         | 2  // Before one of those, it's usually the title's own: "If elected--:a history".
   comma        | 1
   hyphen       | 0
   period       | 0
@@ -158,10 +158,27 @@ fn sign_at(previous: Word, gap: [Char], at: Size) -> Sign? {
   Sign { kind: try plain_kind(gap[at]), start: at, end: at + 1 }
 }
 
+// Whether a whole dash starts here, straight after a colon or a semicolon: "Austen;--London". It
+// counts as having a space on each side.
+fn is_dash_after_colon(chars: [Char], at: Size) -> Bool {
+  if chars.get(at - 1) is not some(':' | ';') { return false }
+  end = end_of_run(chars, at, is_dash)
+  end > at + 1 or (end > at and not words.is_short_dash(chars[at]))
+}
+
+pub fn has_dash_after_colon(chars: [Char]) -> Bool {
+  for at in 0..chars.size {
+    if is_dash_after_colon(chars, at) { return true }
+  }
+
+  false
+}
+
 // A separator with a space on each side is stronger than punctuation that touches a word, unless
 // that ends an area.
 fn strength(sign: Sign, gap: [Char]) -> (Bool, Bool, Int) {
-  is_spaced = gap.get(sign.start - 1) == ' ' and gap.get(sign.end) == ' '
+  is_spaced = (gap.get(sign.start - 1) == ' ' and gap.get(sign.end) == ' ')
+    or is_dash_after_colon(gap, sign.start)
   (sign.kind is :period_dash, is_spaced and sign.kind.rank >= Kind.dash.rank, sign.kind.rank)
 }
 
@@ -221,9 +238,10 @@ fn find_marks(chars: [Char], card_words: [Word], guess_depths: [Int]) -> List<Ma
     (start, end) = widen(sign, gap, depths)
     if depths[start] > 1 or depths[end] > 1 { continue }  // A guess inside a guess stays whole.
 
+    spacing = spacing_of(gap[start..sign.start].has(' '), gap[sign.end..end].has(' '))
     marks.push(Mark {
       kind: sign.kind,
-      spacing: spacing_of(gap[start..sign.start].has(' '), gap[sign.end..end].has(' ')),
+      spacing: if is_dash_after_colon(gap, sign.start) { :both } else { spacing },
       start: previous.end + start,
       end: previous.end + end,
       next_word,
@@ -275,8 +293,9 @@ fn has_lone_separator(chars: [Char], from: Size, to: Size) -> Bool {
 }
 
 // Whether cutting at this mark might take the dashes of an unfinished year, as in "198- 3 v."
-// That's ruled out by a period or a space before them, or by one ordinary dash after four digits.
+// That's ruled out by a mark or a space before them, or by one ordinary dash after four digits.
 pub fn Card.may_shorten_year(self, mark: Mark) -> Bool {
+  if is_dash_after_colon(@chars, mark.start) { return false }
   taken = @chars[mark.start..mark.end]
   if not (taken.first() is some(first) and is_dash(first)) { return false }
   dashes = words.text_of(taken[..end_of_run(taken, 0, is_dash)])

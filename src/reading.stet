@@ -87,8 +87,9 @@ fn doubts_about(
     :tie => rival is some(other) and other.score == best.score
     :close_call => rival is some(other) and other.score < best.score
     :remainder => best.fields.any(field => field.slot.is_remainder())
-    :kept_separator =>
-      keeps_a_separator(junctions, first_slot(card), choices) or card.has_spare_separator()
+    :kept_separator => keeps_a_separator(junctions, first_slot(card), choices)
+      or card.has_spare_separator()
+      or best.fields.any(field => cards.has_dash_after_colon(field.chars))
     :unused_slash => not best.has(:contributor)
       and best.fields.any(field => field.slot.area is :title and field.chars.has('/'))
     :stray_bracket => has_stray_bracket(card)

@@ -408,7 +408,7 @@ test "a dash straight after a semicolon or a colon starts an area" {
   expect divisions("Emma:{each("--", "—")}London : Dent, 1906.") == ["title: Emma: | {published}"]
 }
 
-expect doubts("Emma:--a novel. -- London : Dent, 1906.") == [:kept_separator]
+expect doubts("Emma:--a novel. -- London : Dent, 1906.") == [:close_call, :kept_separator]
 
 test "a dash straight before a colon is still the title's own" {
   card = "If elected--:a history / by A. Smith. -- London : Dent, 1906."
@@ -443,8 +443,8 @@ test "before any area, it gives the same record as a spaced dash, and no new dou
     "London : Dent, {each("1906", "1914-18", "19--", "n.d.")}",
     "300 p.",
     "(Classics)",
-    "Includes index",
     "Spine damaged",
+    "Includes index",
     "ISBN 0140445773",
   ]
 
@@ -467,6 +467,7 @@ test "wherever such a dash starts no area, the card is listed" {
     "Emma. -- London#Dent, 1906.",
     "Emma. -- London : Dent, 1906#",
     "Emma. -- London : Dent, 1906. -- Contents#the early years",
+    "Emma. -- London : Dent, 1906. -- Includes index#Spine damaged",
   )
 
   expect not doubts(card.replace("#", each(":--", ";--", ":—", ";—"))).is_empty()
