@@ -472,3 +472,20 @@ test "wherever such a dash starts no area, the card is listed" {
 
   expect not doubts(card.replace("#", each(":--", ";--", ":—", ";—"))).is_empty()
 }
+
+test "full-width punctuation is part of the words, and the card is listed" {
+  (card, expected) = each(
+    (
+      "Emma / by Jane Austen. -- ［London : Dent］, 1906.",
+      "title: Emma | contributor: by Jane Austen | place: ［London | publisher: Dent］ | date: 1906",
+    ),
+    (
+      "Emma：a novel\u{ff0f}by Jane Austen. -- London : Dent, 1906.",
+      "title: Emma：a novel\u{ff0f}by Jane Austen | place: London | publisher: Dent | date: 1906",
+    ),
+  )
+
+  expect divisions(card) == [expected]
+  expect doubts(card).map(doubt => "{doubt.name}: {doubt.message}")
+    == ["wide_mark: the card has full-width punctuation, which isn't read as marks"]
+}
