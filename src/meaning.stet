@@ -5,6 +5,11 @@ pub spec fn is_word_char(char: Char) -> Bool {
     and char is not '-' | '\u{2010}'..='\u{2015}' | '\u{2212}'  // These are the dashes.
 }
 
+// Unicode has the full-width form of each ASCII character at a fixed distance from it.
+pub spec fn is_wide_mark(char: Char) -> Bool {
+  any mark in [':', '/', ';', '=', '[', ']'] { Int(char) == Int(mark) + 0xfee0 }
+}
+
 pub spec fn has_no_words(chars: [Char], start: Int, end: Int) -> Bool {
   0 <= start <= end <= chars.size and every at in start..end { not is_word_char(chars[at]) }
 }

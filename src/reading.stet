@@ -186,6 +186,9 @@ pub fn read(text: Str, limit: Limit) -> Reading {
     result.doubts.has(:remainder)
   }
 
+  // So is a card with a full-width separator or bracket, wherever that is.
+  claim if any char in text.char_list() { meaning.is_wide_mark(char) } { result.doubts.size > 0 }
+
   card = Card(text)
   first = first_slot(card)
   junctions = scoring.junctions(card)
