@@ -5,7 +5,6 @@
 - **What about a guess that covers several fields,** as in `[London : Penguin], 1987`? Each field gets brackets of its own: `[London]` and `[Penguin]`. This is the only case in which a field has a character that wasn't typed there.
 - **What about the areas that the spec doesn't name?** Its conventions are ISBD's, so the rest follow ISBD too: parallel titles, physical details, series, notes and ISBNs have labels. An author's heading above the description isn't recognized, and is read as part of the title.
 - **How many cards may be misread without being listed?** The spec doesn't say, and it can't be none (README.md has the counts). Listing more cards would catch more, at the cost of more reviewing. A sample of the libraries' own cards would settle it.
-- **Do any libraries type full-width punctuation,** such as `：`, `／` and `［ ］`? Those count as part of the words. Such a card may be left undivided without being listed, and a guess in those brackets can be cut in two. Reading them as marks would change what the proofs call a word and a guess.
 
 ## Rules that must always hold
 1. Every word of my card is in exactly one field or in the remainder, whole and in the order that I typed it.
@@ -14,6 +13,7 @@
 4. A word that the cataloger put in square brackets is still in square brackets, and no other word is.
 5. Every card gets one record, and a card with a remainder is always on the doubtful list.
 6. The files that the libraries sent are never changed. `--review` never replaces a file of cards, however those cards reach the command, and even if they don't.
+7. A card with full-width separators or brackets is always on the doubtful list.
 
 ## Other rules
 - The record of a tied card is the first division in the list. At the first mark where tied divisions differ, it's the one that keeps the mark among the words, if either does.

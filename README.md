@@ -96,6 +96,10 @@ A card is doubtful for any of these reasons, given here by their names in JSON:
 | `no_publisher`, `no_date` | That field wasn't found |
 | `odd_date` | The date has other words in it, or may be cut short |
 | `second_card` | There are two sets of publication details, as when a blank line is missing |
+| `wide_mark` | The card has full-width punctuation, which isn't read as marks |
+
+The full-width `：` `／` `；` `＝` `［` `］` count as part of the words. They divide nothing, and a guess
+in those brackets can be cut in two, so a card with any of them is always doubtful.
 
 ## How often it's right
 **A card can be misread and not be listed.** For instance, on a card with no spaced colon,
@@ -139,6 +143,7 @@ or a bad weight, would leave them true.
 
 **Also proved:**
 - A card with a second division, or with a remainder in its record, has a doubt.
+- A card has the doubt `wide_mark` exactly if it has one of those six full-width characters.
 - Adding a card to the output adds one record, and one entry to the list exactly if it has a doubt.
   What that record and entry say is only tested.
 - The list is saved only once the system has said that its file is none of the inputs, and isn't

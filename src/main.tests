@@ -332,6 +332,7 @@ test "any one doubt is enough to put a card on the list" with scenarios {
     "Emma. -- London : Dent.",
     "Emma. -- London : Dent, n.d. Lacks a map",
     "Emma. -- London : Dent, 1906. -- 300 p. Persuasion. -- Bath : Acme, 1907.",
+    "Emma：a novel. -- London : Dent, 1906.",
   ]
 
   with_tool(() => {

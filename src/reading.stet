@@ -33,6 +33,7 @@ pub table Doubt  | message: Str {
   no_date        | "no date was found"
   odd_date       | "the date has other words in it, or may be cut short"
   second_card    | "there are two sets of publication details, so this may be two cards"
+  wide_mark      | "the card has full-width punctuation, which isn't read as marks"
 }
 
 pub data Reading {
@@ -74,6 +75,10 @@ fn has_stray_bracket(card: Card) -> Bool {
   false
 }
 
+fn has_wide_mark(card: Card) -> Bool {
+  card.chars.any(char => char is '：' | '\u{ff0f}' | '；' | '＝' | '［' | '］')
+}
+
 // `choices` are those of the first division.
 fn doubts_about(
   card: Card,
@@ -97,6 +102,7 @@ fn doubts_about(
     :no_date => not best.has(:date)
     :odd_date => has_odd_date(card, choices, best.fields)
     :second_card => imprints.count(card, junctions) > 1
+    :wide_mark => has_wide_mark(card)
   })
 }
 
@@ -186,8 +192,8 @@ pub fn read(text: Str, limit: Limit) -> Reading {
     result.doubts.has(:remainder)
   }
 
-  // So is a card with a full-width separator or bracket, wherever that is.
-  claim if any char in text.char_list() { meaning.is_wide_mark(char) } { result.doubts.size > 0 }
+  // So is a card with a full-width separator or bracket, and no other card has that doubt.
+  claim result.doubts.has(:wide_mark) == text.char_list().any(char => meaning.is_wide_mark(char))
 
   card = Card(text)
   first = first_slot(card)
