@@ -1,10 +1,7 @@
 # Notes
 
 ## Open questions about the spec
-- **How many tied divisions should be shown?** The spec speaks of two. But each further toss-up on a card doubles the number, so they can't always all be printed. The list shows up to 16, and says so if there are more. `--divisions` raises that, and it's never under 2.
-- **What about a guess that covers several fields,** as in `[London : Penguin], 1987`? Each field gets brackets of its own: `[London]` and `[Penguin]`. This is the only case in which a field has a character that wasn't typed there.
-- **What about the areas that the spec doesn't name?** Its conventions are ISBD's, so the rest follow ISBD too: parallel titles, physical details, series, notes and ISBNs have labels. An author's heading above the description isn't recognized, and is read as part of the title.
-- **How many cards may be misread without being listed?** The spec doesn't say, and it can't be none (README.md has the counts). Listing more cards would catch more, at the cost of more reviewing. A sample of the libraries' own cards would settle it.
+- **Should a dash divide after `; ` or `: ` when it touches the next word,** as in `Austen; --London`? Today the semicolon or colon divides, and the dash starts the next field. That's right for "Git: --force explained". But "Emma: --2nd ed." gets the subtitle "--2nd ed.", and may not be listed.
 
 ## Rules that must always hold
 1. Every word of my card is in exactly one field or in the remainder, whole and in the order that I typed it.
@@ -14,8 +11,12 @@
 5. Every card gets one record, and a card with a remainder is always on the doubtful list.
 6. The files that the libraries sent are never changed. `--review` never replaces a file of cards, however those cards reach the command, and even if they don't.
 7. A card with full-width separators or brackets is always on the doubtful list.
+8. Of the 200 held-out cards, at most 14 are misread, and at most 2 of those aren't listed.
 
 ## Other rules
+- Areas that the spec doesn't name follow ISBD. An author's heading above the description isn't recognized, and is read as part of the title.
+- A guess that covers several fields, as in `[London : Penguin], 1987`, gets brackets in each: `[London]` and `[Penguin]`. This is the only case in which a field has a character that wasn't typed there.
+- If more divisions are tied or close than `--divisions` shows, the list says so.
 - The record of a tied card is the first division in the list. At the first mark where tied divisions differ, it's the one that keeps the mark among the words, if either does.
 - A card's lines are joined with a space, and any run of white space becomes one space. A word that was hyphenated across lines isn't rejoined.
 - A separator is in no field. Nor is the period that ends an area or the card, unless it follows an initial or a known abbreviation, or ends an ellipsis. README.md has the rule for a month's abbreviation. In that rule, any word that starts with a digit is a number, and a period that's all there is between a publisher and the date counts too, as in "Ediciones del Mar. 1975".
@@ -30,7 +31,7 @@
 - After the physical details, a series or a note, unrecognized text that follows a dash is a note. Before them, it's a remainder. But a dash with no period, and without a space on each side, may stay in its field. The card is then doubtful, unless that field is a title or a note and the dash doesn't touch a colon or a semicolon before it.
 - Two cards with no blank line between them get one record. It's doubtful if both have details like "London : Dent, 1906", unless those are in a note that starts in a known way, such as "Originally published".
 - A card with no words at all is one remainder.
-- If `--review` names the file that standard output goes to, the list is printed after the records.
+- If `--review` names the file that standard output goes to, the list is printed after the records. Standard error gets no such exception, so `--review /dev/stderr 2>> log` is refused if the log has other text in it.
 - A run whose standard output or `--review` is one of its inputs is refused. With `>`, the shell has already emptied that file.
 - Only its first line says whether a file is an earlier list, so whatever was added below that is replaced with it. That line may have a byte order mark or end in CR LF. A file of only blank lines isn't empty.
 - A file that isn't UTF-8 is refused with its line, and nothing is written for any file.

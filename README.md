@@ -162,6 +162,8 @@ refused onto a file whose cards come through a pipe, as in `cat a | cardreader >
   under "How often it's right".
 - That a stray bracket, the dashes of an unfinished year, and the punctuation inside a field stay as
   they were typed.
+- When a month's abbreviation keeps its period, and that `;--` and `:--` divide as a spaced dash
+  does, or else get the card listed.
 - That a card is listed if its date runs on, or if it's two cards with no blank line between them.
 - Splitting a file into cards, against a plain model, and that every card reaches the output.
 - What's printed. Generated cards go through the command, and its records, list and JSON are read
