@@ -1,7 +1,7 @@
 # Notes
 
 ## Open questions about the spec
-- **Should a dash divide after `; ` or `: ` when it touches the next word,** as in `Austen; --London`? Today the semicolon or colon divides, and the dash starts the next field. That's right for "Git: --force explained". But "Emma: --2nd ed." gets the subtitle "--2nd ed.", and may not be listed.
+- **Should a dash divide after `; ` or `: ` when it touches the next word,** as in `Austen; --London`? Today the semicolon or colon divides, and the dash starts the next field. That's right for "Git: --force explained". But "by Jane Austen; --2nd ed." gives a second contributor, "--2nd ed.", and the card isn't listed.
 
 ## Rules that must always hold
 1. Every word of my card is in exactly one field or in the remainder, whole and in the order that I typed it.
