@@ -1,27 +1,31 @@
 # Notes
 
 ## Open questions about the spec
-- **Should a dash divide after `; ` or `: ` when it touches the next word,** as in `Austen; --London`? Today the semicolon or colon divides, and the dash starts the next field. That's right for "Git: --force explained". But "by Jane Austen; --2nd ed." gives a second contributor, "--2nd ed.", and the card isn't listed.
+- **Should a reviewer be able to divide a card at a full-width mark?** Today they can't. README.md counts those marks as part of the words, so "Emma：a" is one word, and a decision with the title "Emma" and the subtitle "a novel" is refused. The card can be decided only with that word whole.
 
 ## Rules that must always hold
 1. Every word of my card is in exactly one field or in the remainder, whole and in the order that I typed it.
-2. I get a division with the best score, and its fields are in the conventional order.
-3. If another division scores as well, my card is on the doubtful list, and I'm shown both.
+2. Unless my card was decided, I get a division with the best score, and its fields are in the conventional order.
+3. If another division scores as well, my undecided card is on the doubtful list, and I'm shown both.
 4. A word that the cataloger put in square brackets is still in square brackets, and no other word is.
-5. Every card gets one record, and a card with a remainder is always on the doubtful list.
+5. Every card gets one record, and an undecided card with a remainder is always on the doubtful list.
 6. The files that the libraries sent are never changed. `--review` never replaces a file of cards, however those cards reach the command, and even if they don't.
-7. A card with full-width separators or brackets is always on the doubtful list.
+7. An undecided card with full-width separators or brackets is always on the doubtful list.
 8. Of the 200 held-out cards, at most 14 are misread, and at most 2 of those aren't listed.
+9. A decision is never lost or overruled: its card gets exactly those fields, and its file is never replaced.
+10. No decision can lose, add, change or reorder a word, or move one into or out of brackets.
+11. A decision changes no other card's record or entry in the list.
 
 ## Other rules
 - Areas that the spec doesn't name follow ISBD. An author's heading above the description isn't recognized, and is read as part of the title.
-- A guess that covers several fields, as in `[London : Penguin], 1987`, gets brackets in each: `[London]` and `[Penguin]`. This is the only case in which a field has a character that wasn't typed there.
+- A guess that covers several fields, as in `[London : Penguin], 1987`, gets brackets in each: `[London]` and `[Penguin]`. Outside a decision, this is the only case in which a field has a character that wasn't typed there.
 - If more divisions are tied or close than `--divisions` shows, the list says so.
 - The record of a tied card is the first division in the list. At the first mark where tied divisions differ, it's the one that keeps the mark among the words, if either does.
 - A card's lines are joined with a space, and any run of white space becomes one space. A word that was hyphenated across lines isn't rejoined.
 - A separator is in no field. Nor is the period that ends an area or the card, unless it follows an initial or a known abbreviation, or ends an ellipsis. README.md has the rule for a month's abbreviation. In that rule, any word that starts with a digit is a number, and a period that's all there is between a publisher and the date counts too, as in "Ediciones del Mar. 1975".
 - Two words have at most one separator between them. A period with a dash comes first, then a mark with a space on each side, so the dash of "If elected-- : a history" stays in the title. If a second one stands by itself, it stays in a field, and the card is doubtful.
 - A whole dash straight after a colon or a semicolon, as in "Austen;--London", counts as having a space on each side, and the colon or semicolon stays in the field before. If it starts no area, the card is doubtful, even where it's in a note or in parentheses. A single hyphen or en dash isn't a whole dash.
+- Where a colon or a semicolon divides and a whole dash starts the next field, as in "Austen; --2nd ed." and "Git: --force explained", the dash stays in that field, and the card is doubtful. That goes inside a guess too, but not if a bracket was typed before the dash, as in "Austen ; [----]".
 - A bracket with no partner stays where it was typed, and marks no words as guessed. A guess inside another guess is never divided.
 - Marks inside parentheses or double quotation marks, including „…“, «…» and »…«, count strongly as part of the words.
 - Contributors are divided at semicolons only, so "A, B and C" is one field. A semicolon there nearly always divides, however it's spaced. Physical details and a series are each one field, with their own marks.
@@ -32,7 +36,13 @@
 - Two cards with no blank line between them get one record. It's doubtful if both have details like "London : Dent, 1906", unless those are in a note that starts in a known way, such as "Originally published".
 - A card with no words at all is one remainder.
 - If `--review` names the file that standard output goes to, the list is printed after the records. Standard error gets no such exception, so `--review /dev/stderr 2>> log` is refused if the log has other text in it.
-- A run whose standard output or `--review` is one of its inputs is refused. With `>`, the shell has already emptied that file.
-- Only its first line says whether a file is an earlier list, so whatever was added below that is replaced with it. That line may have a byte order mark or end in CR LF. A file of only blank lines isn't empty.
+- A run whose standard output or `--review` is one of its inputs, which include the decisions files, is refused. With `>`, the shell has already emptied that file.
+- Only its first line says whether a file is an earlier list, so whatever was added below that is replaced with it, unless a line says `chosen`. A misspelled `choosen` doesn't protect it. The first line may have a byte order mark or end in CR LF. A file of only blank lines isn't empty.
 - A file that isn't UTF-8 is refused with its line, and nothing is written for any file.
 - In text output, a control character is spelled out, as in `<U+001B>`. JSON has it exactly.
+- In a decisions file, blank lines part the entries, and `chosen` goes with the nearest `card:` above it. A decision needs a blank line before the next entry, or that entry's first line is refused. Lists that were joined end to end need none.
+- Labels are in lower case, and the space after a label's colon can be left out. An unknown label or an empty field is refused even in a division that wasn't chosen. So are the records, if they were saved along with the list.
+- A decision's brackets are paired in each field by itself. A bracket with no partner is punctuation, so a reviewer can add or drop one, and a field can be all punctuation.
+- In a decision, a control character and its spelled-out form are the same. A decided record has whichever its own card has.
+- Two decisions are equal if they have the same labels and texts, punctuation included.
+- Only one mistake in the decisions is reported in a run. Each `chosen` that matches no card gets its own line on standard error, before the records are written.
