@@ -158,12 +158,16 @@ fn sign_at(previous: Word, gap: [Char], at: Size) -> Sign? {
   Sign { kind: try plain_kind(gap[at]), start: at, end: at + 1 }
 }
 
+// A single hyphen or en dash isn't a whole dash.
+fn starts_whole_dash(chars: [Char], at: Size) -> Bool {
+  end = end_of_run(chars, at, is_dash)
+  end > at + 1 or (end > at and not words.is_short_dash(chars[at]))
+}
+
 // Whether a whole dash starts here, straight after a colon or a semicolon: "Austen;--London". It
 // counts as having a space on each side.
 fn is_dash_after_colon(chars: [Char], at: Size) -> Bool {
-  if chars.get(at - 1) is not some(':' | ';') { return false }
-  end = end_of_run(chars, at, is_dash)
-  end > at + 1 or (end > at and not words.is_short_dash(chars[at]))
+  chars.get(at - 1) is some(':' | ';') and starts_whole_dash(chars, at)
 }
 
 pub fn has_dash_after_colon(chars: [Char]) -> Bool {
@@ -290,6 +294,12 @@ fn has_lone_separator(chars: [Char], from: Size, to: Size) -> Bool {
   }
 
   false
+}
+
+// Whether this is a colon or a semicolon, and cutting there would start a field with a whole dash,
+// as in "Austen; --2nd ed."
+pub fn Card.leaves_dash(self, mark: Mark) -> Bool {
+  mark.kind is :colon | :semicolon and starts_whole_dash(@chars, mark.end)
 }
 
 // Whether cutting at this mark might take the dashes of an unfinished year, as in "198- 3 v."

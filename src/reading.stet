@@ -58,6 +58,14 @@ fn keeps_a_separator(junctions: [Junction], first: Slot, choices: [Choice]) -> B
   false
 }
 
+fn cuts_before_a_dash(card: Card, choices: [Choice]) -> Bool {
+  for at, mark in card.marks {
+    if choices[at] is :cut(_) and card.leaves_dash(mark) { return true }
+  }
+
+  false
+}
+
 fn has_odd_date(card: Card, choices: [Choice], found: [Field]) -> Bool {
   at = found.find_where(field => field.slot is :date) else return false
   if not clues.is_whole_date(words.find(found[at].chars)) { return true }
@@ -94,6 +102,7 @@ fn doubts_about(
     :remainder => best.fields.any(field => field.slot.is_remainder())
     :kept_separator => keeps_a_separator(junctions, first_slot(card), choices)
       or card.has_spare_separator()
+      or cuts_before_a_dash(card, choices)
       or best.fields.any(field => cards.has_dash_after_colon(field.chars))
     :unused_slash => not best.has(:contributor)
       and best.fields.any(field => field.slot.area is :title and field.chars.has('/'))

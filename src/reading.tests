@@ -473,6 +473,34 @@ test "wherever such a dash starts no area, the card is listed" {
   expect not doubts(card.replace("#", each(":--", ";--", ":—", ";—"))).is_empty()
 }
 
+test "a dash that starts the field after a semicolon stays there, and the card is listed" {
+  card = "Emma / by Jane Austen; --2nd ed. -- London : Dent, 1906."
+  expect divisions(card) == [
+    "title: Emma | contributor: by Jane Austen | contributor: --2nd ed. | place: London"
+      + " | publisher: Dent | date: 1906",
+  ]
+  expect doubts(card) == [:kept_separator]
+}
+
+test "that goes for any whole dash after a colon or a semicolon that divides, and for no other" {
+  (card, is_after_cut) = each(
+    ("Git: #force explained. -- London : Dent, 1906.", true),
+    ("Git : #force explained. -- London : Dent, 1906.", true),
+    ("Emma / by Jane Austen ; #Ann Lee. -- London : Dent, 1906.", true),
+    ("Emma / [by Jane Austen; #Ann Lee]. -- London : Dent, 1906.", true),
+    ("Emma / [by Jane Austen ;] #Ann Lee. -- London : Dent, 1906.", true),
+    ("Emma. -- London : #Dent, 1906.", true),
+    ("Emma / by Jane Austen ; [#Ann Lee]. -- London : Dent, 1906.", false),
+    ("Emma / #Jane Austen. -- London : Dent, 1906.", false),
+    ("Git = #force explained. -- London : Dent, 1906.", false),
+    ("Git (or: #force explained). -- London : Dent, 1906.", false),
+    ("Git. -- London : Dent, 1906. -- Contents: #force explained", false),
+  )
+
+  (dash, is_whole) = each(("--", true), ("---", true), ("—", true), ("-", false), ("–", false))
+  expect doubts(card.replace("#", dash)).has(:kept_separator) == (is_after_cut and is_whole)
+}
+
 test "full-width punctuation is part of the words, and the card is listed" {
   (card, expected) = each(
     (
