@@ -10,23 +10,30 @@ pub data NotUtf8 { line: Int }
 
 const byte_order_mark = "\u{feff}"
 
-pub fn split(file: [u8]) -> List<Paragraph> {
-  var paragraphs = List<Paragraph>(), current: Paragraph? = none, line = 0
+// Returns each line with one space between its words, and none at its ends.
+pub fn lines(file: [u8]) -> List<Text> {
+  var found = List<Text>()
   with_line_feeds = file.replace("\r\n", "\n").replace("\r", "\n")
   for bytes in with_line_feeds.split('\n') {
-    line += 1
-
     // Guessing at another encoding would misspell words without anyone's noticing.
-    typed = bytes.utf8() else fail NotUtf8 { line }
+    typed = bytes.utf8() else fail NotUtf8 { line: found.size + 1 }
 
     // Files that were joined together can have a byte order mark on any line.
-    text = unicode.words(typed.trim_prefix(byte_order_mark)).join(" ")
+    found.push(unicode.words(typed.trim_prefix(byte_order_mark)).join(" "))
+  }
+
+  found
+}
+
+pub fn split(file: [u8]) -> List<Paragraph> {
+  var paragraphs = List<Paragraph>(), current: Paragraph? = none
+  for at, text in take lines(file) {
     if text.is_empty() {
       if current.take() is some(finished) { paragraphs.push(finished) }
     } else if edit current is some(paragraph) {
       paragraph.text.add(" {text}")
     } else {
-      current = Paragraph { line, text }
+      current = Paragraph { line: at + 1, text }
     }
   }
 

@@ -8,7 +8,7 @@ import ./words
 pub data Entry { file: Str, card: read Paragraph, reading: Reading }
 
 // Spells out control characters, so that a card can't give commands to a terminal.
-fn printable(text: Str) -> Text {
+pub fn printable(text: Str) -> Text {
   var shown = ""
   for char in text.chars {
     is_control = char is '\u{0}'..='\u{1f}' | '\u{7f}'..='\u{9f}'
@@ -22,7 +22,9 @@ fn printable(text: Str) -> Text {
   shown
 }
 
-fn Entry.source(self) -> Text { "{printable(@file)}:{@card.line}" }
+pub fn source(file: Str, line: Int) -> Text { "{printable(file)}:{line}" }
+
+fn Entry.source(self) -> Text { source(@file, @card.line) }
 
 fn field_line(field: Field) -> Text { "{field.slot.label}: {printable(field.text())}\n" }
 
@@ -57,7 +59,7 @@ pub fn review_heading(doubtful_count: Int, card_count: Int) -> Text {
   "Doubtful cards: {doubtful_count} of {card_count}\n"
 }
 
-fn is_number(text: Str) -> Bool {
+pub fn is_number(text: Str) -> Bool {
   not text.is_empty() and text.bytes.all(byte => byte.is_digit())
 }
 
