@@ -8,6 +8,12 @@ import ./report { is_number, printable }
 
 fn is_chosen(line: Str) -> Bool { line.equals_no_case_ascii("chosen") }
 
+// A list that was saved in another encoding still has the reviewer's work in it.
+pub fn has_chosen_line(contents: [u8]) -> Bool {
+  lines = paragraphs.lines(contents.utf8_lossy().bytes) catch _ { panic("it was made UTF-8") }
+  lines.any(line => is_chosen(line))
+}
+
 fn is_division_heading(line: Str) -> Bool {
   rest = line.strip_prefix("division ") else return false
   (number, some(score)) = rest.cut_text(", score ") else return false

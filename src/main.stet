@@ -5,6 +5,7 @@ import cli
 import io
 import system
 import ./batch { Batch }
+import ./edited_list
 import ./paragraphs { NotUtf8 }
 import ./reading
 
@@ -80,13 +81,25 @@ fn can_take_list(path: Path) -> Bool {
   file.fill(1) == 0 or (file.read_line() is some(line) and batch.starts_review_list(line))
 }
 
+fn holds_decisions(path: Path) -> Bool {
+  io.stat(path)?.kind == :file and edited_list.has_chosen_line(io.read(path))
+}
+
 inline fn check_replaceable(review: Path?) {
   path = review else return
-  is_safe = can_take_list(path) catch e { fail Failure { exit_code: bad_input, message: "{e}" } }
-  if not is_safe {
-    message = "--review won't replace {path}, which isn't an earlier list of doubtful cards"
-    fail Failure { exit_code: bad_input, message }
+  reason = {
+    if not can_take_list(path) {
+      "isn't an earlier list of doubtful cards"
+    } else if holds_decisions(path) {
+      "has a reviewer's decisions in it"
+    } else {
+      return
+    }
+  } catch e {
+    fail Failure { exit_code: bad_input, message: "{e}" }
   }
+
+  fail Failure { exit_code: bad_input, message: "--review won't replace {path}, which {reason}" }
 }
 
 // Refuses an output that would change an input. Returns where to save the doubtful list, or none if
@@ -124,6 +137,11 @@ fn run(options: Options) {
   // Nor over any file that, when it was last looked at, held something other than a list.
   claim before io.save_or_print(out, _) {
     out is some(path) and last can_take_list(path) returned true
+  }
+
+  // Nor over a list that, when it was last looked at, had a decision in it.
+  claim before io.save_or_print(out, _) {
+    out is some(path) and last holds_decisions(path) returned false
   }
 
   // And the records are never printed into a file that the libraries sent.

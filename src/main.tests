@@ -452,3 +452,55 @@ test "nor cards that reach the file while they're piped in, as through tee" with
 test "the refusal doesn't wait for cards to be typed" with scenarios {
   with_tool(() => expect start_command("--review a").wait_for_exit(1m) == 2)
 }
+
+const keeps_decisions = CommandResult {
+  exit_code: 2,
+  stderr: "cardreader: --review won't replace list, which has a reviewer's decisions in it\n",
+}
+
+fn expect_decisions_kept(contents: [u8]) {
+  write_file("list", contents)
+  for options in ["", "--json"] {
+    expect run_command("a b --review list {options}") == keeps_decisions
+  }
+
+  expect read_file_bytes("list") == copy contents
+}
+
+test "--review never replaces a list with a `chosen` line, however that was typed" with scenarios {
+  list = review_list.replace("  division 2, score 15", each("chosen", "  CHOSEN", "\u{a0}Chosen\t"))
+  (heading, some(entries)) = list.cut('\n') else panic("it has a heading")
+  with_tool(() => {
+    for newline in ["\n", "\r\n", "\r"] {
+      expect_decisions_kept("{heading}\n{entries.replace("\n", newline)}".bytes)
+    }
+  })
+}
+
+test "nor if the decision is unfinished, or the list has other faults" with scenarios {
+  with_tool(() => {
+    expect_decisions_kept("{review_list}chosen".bytes)
+    expect_decisions_kept(concat([review_list, "Bront", [u8(0xeb)], "\nchosen\n"]))
+    expect_decisions_kept("\{\"type\":\"review\"}\nchosen\n".bytes)
+  })
+}
+
+test "nor if the reviewer saves it while the cards are being read" with scenarios {
+  with_tool(() => {
+    write_file("list", review_list)
+    process = start_command("--review list")
+    expect process.wait_for_exit(1s) is none
+    edited = review_list.replace("division 2, score 15", "chosen")
+    write_file("list", edited)
+    process.close_input()
+    expect process.wait_for_exit(1m) == 2 and process.stdout() == ""
+    expect read_file("list") == edited
+  })
+}
+
+test "a card that says `chosen` is no decision" with scenarios {
+  with_tool(() => {
+    expect run_command("--review earlier", input: "chosen").exit_code == 0
+    expect_replaced(read_file_bytes("earlier") else panic("it was just saved"))
+  })
+}
