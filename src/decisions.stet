@@ -1,6 +1,8 @@
 // What a reviewer has decided that a card's fields are.
 import ./fields { Field }
+import ./report { printable }
 import ./wording
+import ./words
 
 // A mistake in a decisions file. Its source is the file and the line, as in "d.txt:2".
 pub data Refusal { source: Text, reason: Text }
@@ -27,3 +29,70 @@ pub fn Decision.new(source: Str, card: Str, take chosen: List<Field>) -> Decisio
 
   Decision { source, card, fields: chosen }
 }
+
+// Puts the card's own words in place of the fields' words, one for one.
+fn respelled(chosen: [Field], card: [Char]) -> List<Field> {
+  spellings = wording.spellings(card)
+  var found = List<Field>(), words_done = 0
+  for field in chosen {
+    var chars = List<Char>(), from = 0
+    for word in words.find(field.chars) {
+      chars.extend(field.chars[from..word.start])
+      chars.extend(spellings[words_done])
+      words_done += 1
+      from = word.end
+    }
+
+    chars.extend(field.chars[from..])
+    found.push(Field { slot: field.slot, chars })
+  }
+
+  found
+}
+
+// The record of a card that the list would show as this decision's. A card can have "<U+001B>"
+// typed on it too, so only the card can say which of those stand for control characters.
+pub fn Decision.fields_for(self, card: Str) -> List<Field> {
+  claim wording.is_kept(card.char_list(), result)
+  claim if card == @card { result == @fields }
+
+  if card == @card { return @fields }
+  restored = respelled(@fields, card.char_list())
+  if wording.first_difference(card.char_list(), restored) is not none {
+    panic("spelling out a control character neither parts nor joins words")
+  }
+
+  restored
+}
+
+pub type Decisions { pub readonly by_card: Map<Text, Decision> = Map() }
+  claim every card, decision in @by_card { decision.card == card }
+
+pub fn Decisions.new() -> Decisions { Decisions {} }
+
+pub fn Decisions.add(edit self, decision: Decision) {
+  // A decision is refused only if an earlier one for its card differs. Otherwise it's in force.
+  claim fails
+    == ((old @by_card).get(decision.card) is some(earlier) and earlier.fields != decision.fields)
+  claim if succeeds {
+    @by_card.get(decision.card) is some(kept) and kept.fields == decision.fields
+  }
+
+  // It overrules no earlier one, and decides no other card.
+  claim every card: Text {
+    if card != decision.card or (old @by_card).has(card) {
+      @by_card.get(card) == (old @by_card).get(card)
+    }
+  }
+
+  if @by_card.get(decision.card) is some(earlier) {
+    if earlier.fields != decision.fields {
+      reason = "this differs from the decision for the same card at {earlier.source}"
+      fail Refusal { source: decision.source, reason }
+    }
+  } else {
+    @by_card[decision.card] = decision
+  }
+}
+
+pub fn Decisions.for_card(self, card: Str) -> read Decision? { @by_card.get(printable(card)) }
