@@ -6,7 +6,7 @@ import ./report { Entry }
 
 data Field { label: Text, text: Text }
 data Division { score: Int, fields: List<Field> }
-data Record { file: Text, line: Int, doubtful: Bool, fields: List<Field> }
+data Record { file: Text, line: Int, doubtful: Bool, decided: Bool?, fields: List<Field> }
 
 data Review {
   file: Text,
@@ -25,12 +25,13 @@ fn labeled(found: [fields.Field]) -> List<Field> {
   found.map(field => Field { label: field.slot.label, text: field.text() })
 }
 
-pub fn record(entry: Entry) -> Text {
+pub fn record(card: report.Record) -> Text {
   line = Line.record(Record {
-    file: entry.file,
-    line: entry.card.line,
-    doubtful: entry.reading.is_doubtful(),
-    fields: labeled(entry.reading.divisions[0].fields),
+    file: card.file,
+    line: card.line,
+    doubtful: card.status is :doubtful,
+    decided: if card.status is :decided { true } else { none },  // A none isn't written.
+    fields: labeled(card.fields),
   })
 
   json.encode(line) + "\n"

@@ -1,10 +1,11 @@
-// cardreader [FILE...] [--review FILE] [--json] [--divisions N]
+// cardreader [FILE...] [--review FILE] [--decisions FILE]... [--json] [--divisions N]
 //
 // Nothing is written until every file has been read, so a bad file can't leave half a catalog.
 import cli
 import io
 import system
 import ./batch { Batch }
+import ./decisions { Decisions, Refusal }
 import ./edited_list
 import ./paragraphs { NotUtf8 }
 import ./reading
@@ -13,12 +14,16 @@ import ./reading
 data Options {
   files: List<cli.File>,          // cards, with blank lines between them (default: standard input)
   review: cli.File?,              // save the doubtful cards here, instead of printing them
+  decisions: List<cli.File>,      // take the divisions that were chosen in this edited list
   json: Bool,                     // write a JSON object on each line
   divisions: reading.Limit = 16,  // show up to N divisions of a doubtful card
 }
 
 Options is cli.Cli {
-  files as "FILE", review as "--review FILE", divisions as "--divisions N"
+  files as "FILE",
+  review as "--review FILE",
+  decisions as "--decisions FILE",
+  divisions as "--divisions N"
 }
 
 data Failure { exit_code: u8, message: Text }
@@ -30,14 +35,36 @@ const lost_output = 3
 claim never uses files except [files.read, io.save_or_print]
 claim never uses io.save_or_print except [run]
 
-fn add_input(edit cards: Batch, name: Str, path: Path?) {
-  contents = io.reader_or_stdin(path).read_all() catch e {
+fn read_input(path: Path?) -> List<u8> {
+  io.reader_or_stdin(path).read_all() catch e {
     fail Failure { exit_code: bad_input, message: "{e}" }
   }
+}
 
-  cards.add_file(name, contents) catch NotUtf8(e) {
-    fail Failure { exit_code: bad_input, message: "{name}:{e.line}: the text isn't UTF-8" }
+fn not_utf8(name: Str, line: Int) -> Failure {
+  Failure { exit_code: bad_input, message: "{name}:{line}: the text isn't UTF-8" }
+}
+
+fn add_input(edit cards: Batch, name: Str, path: Path?) {
+  contents = read_input(path)
+  cards.add_file(name, contents) catch NotUtf8(e) { fail not_utf8(name, e.line) }
+}
+
+fn read_decisions(files: [cli.File]) -> Decisions {
+  var decided = Decisions()
+  for file in files {
+    contents = read_input(file.path())
+    {
+      for decision in edited_list.decisions_in(file.text(), contents) { decided.add(decision) }
+    } catch e {
+      fail match e {
+        NotUtf8(bad) => not_utf8(file.text(), bad.line)
+        Refusal(bad) => Failure { exit_code: bad_input, message: "{bad.source}: {bad.reason}" }
+      }
+    }
   }
+
+  decided
 }
 
 // The list is saved first, so that it's whole even if the records go to a reader that stops early.
@@ -56,21 +83,22 @@ fn standard_output() -> Path { "/dev/stdout" }
 // A terminal can be both the input and the output, but a file mustn't be.
 fn prints_to_file() -> Bool { io.stat(standard_output())?.kind == :file }
 
-fn is_an_input(output: Path, files: [cli.File]) -> Bool {
+fn is_one_of(output: Path, files: [cli.File]) -> Bool {
   claim if succeeds and not result {
-    if files.is_empty() {
-      io.is_same_file(output, standard_input()) returned false
-    } else {
-      every file in files { io.is_same_file(output, file.path()) returned false }
-    }
+    every file in files { io.is_same_file(output, file.path()) returned false }
   }
 
-  if files.is_empty() { return io.is_same_file(output, standard_input()) }
   for file in files {
     if io.is_same_file(output, file.path()) { return true }
   }
 
   false
+}
+
+inline fn is_an_input(output: Path, options: Options) -> Bool {
+  is_one_of(output, options.files)
+    or is_one_of(output, options.decisions)
+    or (options.files.is_empty() and io.is_same_file(output, standard_input()))
 }
 
 // Whether saving the list here would lose nothing but an earlier list.
@@ -105,12 +133,12 @@ inline fn check_replaceable(review: Path?) {
 // Refuses an output that would change an input. Returns where to save the doubtful list, or none if
 // it's to be printed.
 inline fn check_outputs(options: Options) -> Path? {
-  if prints_to_file() and is_an_input(standard_output(), options.files) {
+  if prints_to_file() and is_an_input(standard_output(), options) {
     fail Failure { exit_code: bad_input, message: "standard output goes to one of the inputs" }
   }
 
   review = try options.review?.path()
-  if is_an_input(review, options.files) {
+  if is_an_input(review, options) {
     fail Failure { exit_code: bad_input, message: "--review names one of the inputs" }
   }
 
@@ -156,13 +184,26 @@ fn run(options: Options) {
       }
   }
 
+  // Neither output ever goes to a decisions file.
+  claim before io.save_or_print(out, _) {
+    out is some(path)
+      and every file in options.decisions { io.is_same_file(path, file.path()) returned false }
+  }
+
+  claim before io.with_stdout(_) {
+    prints_to_file returned false or every file in options.decisions {
+      io.is_same_file(standard_output(), file.path()) returned false
+    }
+  }
+
   review = check_outputs(options) catch io.Error(e) {
     fail Failure { exit_code: bad_input, message: "{e}" }
   }
 
   check_replaceable(review)
 
-  var cards = Batch(if options.json { :json } else { :text }, options.divisions)
+  decided = read_decisions(options.decisions)
+  var cards = Batch(if options.json { :json } else { :text }, options.divisions, decided)
   if options.files.is_empty() { add_input(edit cards, "stdin", none) }
   for file in options.files { add_input(edit cards, file.text(), file.path()) }
 

@@ -152,7 +152,7 @@ test "a bad file stops the run before anything is written" with scenarios {
 }
 
 test "any text gives a record for each card" (text: Text) {
-  var cards = Batch(:text, 2)
+  var cards = Batch(:text, 2, Decisions())
   cards.add_file("f", text.bytes)
   expect cards.records.lines().count(line => line.starts_with("f:"))
     == paragraphs.split(text.bytes).size
@@ -502,5 +502,143 @@ test "a card that says `chosen` is no decision" with scenarios {
   with_tool(() => {
     expect run_command("--review earlier", input: "chosen").exit_code == 0
     expect_replaced(read_file_bytes("earlier") else panic("it was just saved"))
+  })
+}
+
+const client = "Client/Server Computing.--New York:Wiley,1995.\n"
+
+const client_decision = """
+  card: Client/Server Computing.--New York:Wiley,1995.
+  chosen
+  title: Client/Server Computing
+  place: New York
+  publisher: Wiley
+  date: 1995
+
+  """
+
+const client_record = """
+  stdin:1 (decided)
+    title: Client/Server Computing
+    place: New York
+    publisher: Wiley
+    date: 1995
+
+
+  """
+
+test "a chosen division is the record of that card wherever it is, and leaves the list"
+    with scenarios {
+  trek = "Star trek: Voyager/by Paul Ruditis.--New York:Pocket Books,2003."
+  tidy = "Emma / by Jane Austen. -- London : Dent, 1906."
+  dashed = "Emma / by Jane Austen; --2nd ed. -- London : Dent, 1906."
+  decided = "  title: Star trek\n  subtitle: Voyager\n  contributor: by Paul Ruditis\n"
+    + "  place: New York\n  publisher: Pocket Books\n  date: 2003\n\n"
+  published = "  place: London\n  publisher: Dent\n  date: 1906\n\n"
+  with_tool(() => {
+    write_file("a", "{trek}\n\n{tidy}\n\nParish notes. -- Gift of the vicar\n")
+    write_file("b", "{dashed}\n\n{trek.replace(": ", ":  ").replace("Paul ", "Paul\n  ")}\n")
+    expect run_command("a --review list1").exit_code == 0
+    edited = (read_file("list1") else "").replace("division 2, score 24", "chosen")
+    write_file("list1", edited)
+
+    expect run_command("--decisions list1 --review list2 a b") == CommandResult {
+      stdout: "a:1 (decided)\n{decided}"
+        + "a:3\n  title: Emma\n  contributor: by Jane Austen\n{published}"
+        + "a:5 (doubtful)\n  title: Parish notes\n  remainder: Gift of the vicar\n\n"
+        + "b:1 (doubtful)\n  title: Emma\n  contributor: by Jane Austen\n"
+        + "  contributor: --2nd ed.\n{published}"
+        + "b:3 (decided)\n{decided}",
+    }
+
+    expect (read_file("list2") else "").starts_with("Doubtful cards: 2 of 5\n\na:5\n")
+    expect run_command("--review list1 a").exit_code == 2
+    expect read_file("list1") == edited
+  })
+}
+
+test "any card can be decided, from several files, with its labels in any order" with scenarios {
+  late_edition = "Emma. -- [London : Dent], 1906. -- 2nd ed."
+  late_fields =
+    "  title: Emma\n  place: [London]\n  publisher: [Dent]\n  date: 1906\n" + "  edition: 2nd ed.\n"
+  parish = "Parish：notes. -- Gift of the vicar"
+  parish_fields = "  title: Parish：notes\n  remainder: Gift of the vicar\n"
+  with_tool(() => {
+    first = "card: {late_edition}\nCHOSEN\n{late_fields}\n{client_decision}"
+    write_file("d", first.replace("\n", "\r\n"))
+    write_file("e", "{client_decision}\ncard: {parish}\nchosen\n{parish_fields}")
+    write_file("empty", "")
+    expect run_command(
+      "--decisions d --decisions empty --decisions e",
+      input: "{client}\n{late_edition}\n\n{parish}\n",
+    )
+      == CommandResult {
+        stdout: "{client_record}stdin:3 (decided)\n{late_fields}\n"
+          + "stdin:5 (decided)\n{parish_fields}\nDoubtful cards: 0 of 3\n",
+      }
+  })
+}
+
+test "in JSON, only a decided record says so" with scenarios {
+  with_tool(() => {
+    write_file("d", "card: Face/Off\nchosen\ntitle: Face/Off")
+    decided = `{"type":"record","file":"stdin","line":1,"doubtful":false,"decided":true,`
+      + `"fields":[{"label":"title","text":"Face/Off"}]}`
+    other = run_command("--json", input: "\n\n{emma}").stdout
+    expect not other.contains("decided")
+    expect run_command("--json --decisions d", input: "Face/Off\n\n{emma}")
+      == CommandResult { stdout: "{decided}\n{other}" }
+  })
+}
+
+// No card that's read here matches a decision.
+fn expect_decisions_refused(contents: [u8], message: Str) {
+  write_file("d", client_decision)
+  write_file("e", contents)
+  write_file("list", review_list)
+  expect run_command("a --review list --decisions d --decisions e")
+    == CommandResult { exit_code: 2, stderr: "cardreader: {message}\n" }
+  expect read_file("list") == review_list
+}
+
+test "a bad decision stops the run before anything is written" with scenarios {
+  (contents, message) = each(
+    (
+      client_decision.replace("place: New York", "place: York"),
+      `e:2: the card has "New" where the fields have "York"`,
+    ),
+    (
+      "card: Emma. -- [London : Dent]\nchosen\ntitle: Emma\nplace: [London\npublisher: Dent]\n",
+      `e:2: "London" isn't inside as many pairs of brackets as on the card`,
+    ),
+    (
+      client_decision.replace("publisher", "pubilsher"),
+      `e:5: "pubilsher" isn't the label of a field`,
+    ),
+    (
+      "\n" + client_decision.replace("title: Client/", "title: Client\nsubtitle: "),
+      "e:3: this differs from the decision for the same card at d:2",
+    ),
+  )
+
+  with_tool(() => expect_decisions_refused(contents.bytes, message))
+}
+
+test "so does a decisions file that can't be read" with scenarios {
+  with_tool(() => {
+    expect_decisions_refused(concat(["\ncard: Bront", [u8(0xeb)]]), "e:2: the text isn't UTF-8")
+    expect run_command("a --decisions x")
+      == CommandResult { exit_code: 2, stderr: "cardreader: \"x\": no such file or folder\n" }
+  })
+}
+
+test "--review never replaces a decisions file, even one that decides nothing" with scenarios {
+  contents = each("", review_list, client_decision)
+  with_tool(() => {
+    write_file("d", "")
+    write_file("e", contents)
+    expect run_command("{each("", "a")} --decisions d --decisions e --review ./e")
+      == CommandResult { exit_code: 2, stderr: "cardreader: --review names one of the inputs\n" }
+    expect read_file("e") == contents
   })
 }

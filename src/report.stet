@@ -7,6 +7,19 @@ import ./words
 // A card, where it came from, and what was made of it.
 pub data Entry { file: Str, card: read Paragraph, reading: Reading }
 
+pub table Status | flag: Str {
+  clear          | ""
+  doubtful       | " (doubtful)"
+  decided        | " (decided)"
+}
+
+pub data Record { file: Str, line: Int, status: Status, fields: [Field] }
+
+pub fn Entry.record(self) -> Record {
+  status: Status = if @reading.is_doubtful() { :doubtful } else { :clear }
+  Record { file: @file, line: @card.line, status, fields: @reading.divisions[0].fields }
+}
+
 // Spells out control characters, so that a card can't give commands to a terminal.
 pub fn printable(text: Str) -> Text {
   var shown = ""
@@ -24,14 +37,11 @@ pub fn printable(text: Str) -> Text {
 
 pub fn source(file: Str, line: Int) -> Text { "{printable(file)}:{line}" }
 
-fn Entry.source(self) -> Text { source(@file, @card.line) }
-
 fn field_line(field: Field) -> Text { "{field.slot.label}: {printable(field.text())}\n" }
 
-pub fn record(entry: Entry) -> Text {
-  flag = if entry.reading.is_doubtful() { " (doubtful)" } else { "" }
-  var text = "{entry.source()}{flag}\n"
-  for field in entry.reading.divisions[0].fields { text.add("  {field_line(field)}") }
+pub fn record(card: Record) -> Text {
+  var text = "{source(card.file, card.line)}{card.status.flag}\n"
+  for field in card.fields { text.add("  {field_line(field)}") }
   text + "\n"
 }
 
@@ -71,7 +81,7 @@ pub fn is_review_heading(line: Str) -> Bool {
 
 // Shows every division in full, with a star beside the fields that they don't agree on.
 pub fn review(entry: Entry) -> Text {
-  var text = "\n{entry.source()}\n  card: {printable(entry.card.text)}\n"
+  var text = "\n{source(entry.file, entry.card.line)}\n  card: {printable(entry.card.text)}\n"
   for doubt in entry.reading.doubts { text.add("  doubt: {doubt.message}\n") }
 
   agreed = lines_in_all(entry.reading.divisions)

@@ -76,6 +76,19 @@ cat in | expect_exit 0 "$PROGRAM" --review list
 expect_text list 'Doubtful cards: 0 of 1'
 expect_exit 0 "$PROGRAM" --review list < in
 
+# A decisions file is safe from both outputs too, and can come through a pipe.
+printf 'card: %s\nchosen\ntitle: Emma\nnote: Jane Austen, London, Dent, 1906\n' "$(cat in)" > chosen
+cp chosen chosen_original
+ln -s chosen chosen_link
+expect_exit 2 "$PROGRAM" in --decisions chosen --review chosen_link
+expect_text err 'one of the inputs'
+expect_exit 2 sh -c '"$PROGRAM" in --decisions chosen >> chosen_link'
+expect_text err 'one of the inputs'
+expect_exit 2 sh -c '"$PROGRAM" --decisions chosen < in >> chosen'
+cmp chosen chosen_original
+cat chosen | expect_exit 0 "$PROGRAM" in --decisions /dev/stdin
+expect_text out 'in:1 (decided)'
+
 expect_exit 2 "$PROGRAM" missing
 expect_text err 'no such file or folder'
 
