@@ -11,6 +11,7 @@ pub type Batch {
   format: Format,
   limit: Limit,
   decisions: Decisions,
+  decided_cards: Set<Text> = Set(),
   pub readonly records: Text = "",
   reviews: Text = "",
   card_count: Int = 0,
@@ -69,6 +70,7 @@ fn Batch.add_card(edit self, file: Str, card: Paragraph) {
   @card_count += 1
   if @decisions.for_card(card.text) is some(decision) {
     @records.add(@format.decided(file, card, decision))
+    @decided_cards.add(decision.card)
     return
   }
 
@@ -83,6 +85,9 @@ fn Batch.add_card(edit self, file: Str, card: Paragraph) {
 pub fn Batch.add_file(edit self, name: Str, contents: [u8]) {
   for card in paragraphs.split(contents) { @add_card(name, card) }
 }
+
+// The file and line of each decision that has matched no card so far.
+pub fn Batch.unmatched(self) -> List<Text> { @decisions.sources_except(@decided_cards) }
 
 pub fn Batch.review_list(self) -> Text {
   match @format {

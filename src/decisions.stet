@@ -65,7 +65,12 @@ pub fn Decision.fields_for(self, card: Str) -> List<Field> {
   restored
 }
 
-pub type Decisions { pub readonly by_card: Map<Text, Decision> = Map() }
+data Mention { source: Text, card: Text }
+
+pub type Decisions {
+  pub readonly by_card: Map<Text, Decision> = Map(),
+  mentions: List<Mention> = [],  // There's one for each `chosen`, even where two are equal.
+}
   claim every card, decision in @by_card { decision.card == card }
 
 pub fn Decisions.new() -> Decisions { Decisions {} }
@@ -93,6 +98,13 @@ pub fn Decisions.add(edit self, decision: Decision) {
   } else {
     @by_card[decision.card] = decision
   }
+
+  @mentions.push(Mention { source: decision.source, card: decision.card })
 }
 
 pub fn Decisions.for_card(self, card: Str) -> read Decision? { @by_card.get(printable(card)) }
+
+// Where the decisions are that are for none of these cards.
+pub fn Decisions.sources_except(self, cards: Set<Text>) -> List<Text> {
+  @mentions.filter(mention => not cards.has(mention.card)).map(mention => mention.source)
+}

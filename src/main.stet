@@ -208,6 +208,10 @@ fn run(options: Options) {
   for file in options.files { add_input(edit cards, file.text(), file.path()) }
 
   check_replaceable(review)  // Cards may have reached that file meanwhile, as they do through tee.
+  for source in cards.unmatched() {
+    Log.line("{system.unquoted_line(source)}: no card matches this decision")
+  }
+
   write(cards, review) catch e {
     fail Failure { exit_code: lost_output, message: "the output is incomplete: {e}" }
   }

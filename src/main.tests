@@ -642,3 +642,26 @@ test "--review never replaces a decisions file, even one that decides nothing" w
     expect read_file("e") == contents
   })
 }
+
+test "each decision that matches no card is reported, and is no failure" with scenarios {
+  unmatched = "card: Persuasion\nchosen\ntitle: Persuasion\n"
+  options = each("", "--json")
+  with_tool(() => {
+    write_file("matched", client_decision)
+    write_file("d", "{client_decision}\n{unmatched}")
+    write_file("e", "{unmatched}\n{client_decision}")
+    expect run_command("--decisions d --decisions e {options}", input: "{client}\n{emma}")
+      == CommandResult {
+        stdout: run_command("--decisions matched {options}", input: "{client}\n{emma}").stdout,
+        stderr: "d:9: no card matches this decision\ne:2: no card matches this decision\n",
+      }
+  })
+}
+
+test "a card in any file is a match" with scenarios {
+  with_tool(() => {
+    write_file("c", client)
+    write_file("d", client_decision)
+    expect run_command("--decisions d {each("c a b", "a b c")}").stderr == ""
+  })
+}
