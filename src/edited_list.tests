@@ -1,3 +1,6 @@
+import ./reading
+import ./report { Entry }
+
 fn shown(decision: Decision) -> Text {
   lines = decision.fields.map(field => "{field.slot.label}: {field.text()}")
   "{decision.source} {decision.card} => {lines.join(" | ")}"
@@ -104,4 +107,20 @@ expect refusal("card: Emma\nchosen\ntitle: Emma\ncard: Dune")
 test "any text is read or refused" (text: Text) {
   expect refusal(text) == "none" or refusal(text).starts_with("d:")
   expect refusal("card: {text}\nchosen\ntitle: Emma {text}").starts_with("d:")
+}
+
+test "every division of every short jumble of brackets and marks reads back from the list" {
+  alphabet = ["a", " ", ":", ".", "-", "[", "]"]
+  for number in 0..alphabet.size.pow(4) {
+    jumble = [1, 7, 49, 343].map(unit => alphabet[number / unit % 7]).join("")
+    for card in paragraphs.split("{jumble}\n\n[b{jumble}c]\n\nb{jumble}c".bytes) {
+      entry = Entry { file: "a", card, reading: reading.read(card.text, 16) }
+      for at, division in entry.reading.divisions {
+        list = report.review(entry).replace("division {at + 1}, score {division.score}", "chosen")
+        [decision] = decisions_in("d", list.bytes) else panic("one was chosen")
+        expect decision.fields_for(card.text).map(field => (field.slot.label, field.text()))
+          == division.fields.map(field => (field.slot.label, field.text()))
+      }
+    }
+  }
 }

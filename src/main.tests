@@ -224,7 +224,7 @@ fn write_cards(cards: [Text]) -> List<Text> {
 
 data JsonField { label: Text, text: Text }
 data JsonDivision { score: Int, fields: List<JsonField> }
-data JsonRecord { file: Text, line: Int, doubtful: Bool, fields: List<JsonField> }
+data JsonRecord { file: Text, line: Int, doubtful: Bool, decided: Bool?, fields: List<JsonField> }
 
 data JsonReview {
   file: Text,
@@ -249,6 +249,7 @@ fn expect_same_in_json(output: Str, printed: printout.Printout) {
   for at, line in lines {
     match json.try_decode<JsonLine>(line) else panic("can't read {line}") {
       :record(record) => {
+        expect record.decided is none
         expect printed.records[at] == Record {
           source: "{record.file}:{record.line}",
           is_doubtful: record.doubtful,
@@ -664,4 +665,76 @@ test "a card in any file is a match" with scenarios {
     write_file("d", client_decision)
     expect run_command("--decisions d {each("c a b", "a b c")}").stderr == ""
   })
+}
+
+fn json_lines(arguments: Str) -> List<JsonLine> {
+  output = run_command("--json {arguments}")
+  expect output.exit_code == 0 and output.stderr == ""
+  output.stdout.lines().map(line => json.try_decode<JsonLine>(line) else panic("can't read {line}"))
+}
+
+// Chooses a division of one listed card, by changing one line of the list. Every card with that
+// text should get that division, exactly as JSON has it, and nothing else should change.
+fn expect_choice_taken(cards: [Text], entry_pick: Int, division_pick: Int) {
+  _ = write_cards(cards)
+  before = json_lines("a b")
+  reviews = before.filter_map(line => if line is :review(review) { some(review) } else { none })
+  if reviews.is_empty() { return }
+
+  entry = entry_pick % reviews.size
+  division = division_pick % reviews[entry].divisions.size
+  (card, chosen) = (reviews[entry].card, reviews[entry].divisions[division])
+  expect run_command("a b --review list").exit_code == 0
+  var blocks = (read_file("list") else "").split_text("\n\n").map(block => "{block}")
+  blocks[entry + 1] =
+    blocks[entry + 1].replace("\n  division {division + 1}, score {chosen.score}\n", "\nchosen\n")
+  write_file("d", blocks.join("\n\n"))
+
+  var expected = List<JsonLine>()
+  for at, line in before {
+    match line {
+      :record(record) if cards[at] == card => {
+        expected.push(:record(JsonRecord {
+          ..record,
+          doubtful: false,
+          decided: true,
+          fields: chosen.fields,
+        }))
+      }
+      :review(review) if review.card == card => {}
+      else => expected.push(line)
+    }
+  }
+
+  expect json_lines("a b --decisions d") == expected
+}
+
+test "any division of a drawn card can be chosen, and changes no other card" (
+  drawn: DrawnCards,
+  entry: u8,
+  division: u8,
+) with scenarios {
+  cards = drawn.map(((first, rest)) => card_text(first, rest))
+  with_tool(() => expect_choice_taken(cards + cards, entry, division))
+}
+
+test "so can one with any text in it" (text: Text, division: u8) with scenarios {
+  card = unicode.words("Dune: Messiah. -- {text}").join(" ")
+  with_tool(() => expect_choice_taken([card, "Dune: Messiah"], 0, division))
+}
+
+test "and those with strays, control characters, no words, or the look of a list" with scenarios {
+  cards: List<Text> = [
+    "Emma [a novel: Two / Jane Austen. -- [London : Dent], 1906.",
+    "Em\u{1b}ma: [Em\u{9b}ma/<U+0007> \u{7}]",
+    "-----",
+    "chosen",
+    "card: Psalm 23:1",
+    "* title: Emma",
+    "Doubtful cards: 0 of 0",
+    "Emma：a novel",
+    "Dune" + ": Dune".repeat(5),
+  ]
+
+  with_tool(() => expect_choice_taken(cards, each(0..cards.size), each(0, 1, 15)))
 }

@@ -1,8 +1,9 @@
 #!/usr/bin/env python3
 """Runs the built program on a large made-up catalog whose right answers are known, and on a few
-enormous cards."""
+enormous cards. It then decides the doubtful ones, and runs it again."""
 import json
 import os
+import pathlib
 import random
 import re
 import subprocess
@@ -59,10 +60,10 @@ def make_card(rng):
     return card, fields
 
 
-def read(cards):
+def read(cards, *options):
     """Returns a record for each card, and the reviews by their lines."""
     output = subprocess.run(
-        [os.environ["PROGRAM"], "--json"], input="\n\n".join(cards).encode(),
+        [os.environ["PROGRAM"], "--json", *options], input="\n\n".join(cards).encode(),
         stdout=subprocess.PIPE, check=True, timeout=120,
     ).stdout
     lines = [json.loads(line) for line in output.splitlines()]
@@ -94,6 +95,27 @@ def check_catalog():
     assert not unflagged, "\n".join(f"{card}\n  {comparable(record['fields'])}" for card, record in unflagged[:20])
     assert len(wrong) <= CARD_COUNT * 0.05
     assert len(reviews) <= CARD_COUNT * 0.25
+    check_round([card for card, _ in made])
+
+
+def check_round(cards):
+    """Chooses the last division of every listed card, which should leave none on the list."""
+    before, reviews = read(cards)
+    subprocess.run(
+        [os.environ["PROGRAM"], "--review", "list"], input="\n\n".join(cards).encode(),
+        stdout=subprocess.DEVNULL, check=True, timeout=120,
+    )
+    listed = pathlib.Path("list").read_text("utf-8").split("\n\n")
+    edited = [re.sub(r"(?s)(.*\n)  division [^\n]*", r"\1chosen", entry, count=1) for entry in listed[1:]]
+    pathlib.Path("decisions").write_text("\n\n".join(edited), "utf-8")
+
+    after, left = read(cards, "--decisions", "decisions")
+    assert reviews and not left
+    for old, new in zip(before, after):
+        if old["doubtful"]:
+            chosen = reviews[old["line"]]["divisions"][-1]["fields"]
+            old.update(doubtful=False, decided=True, fields=chosen)
+        assert new == old, str(new)[:200]
 
 
 def check_enormous_cards():
@@ -105,6 +127,7 @@ def check_enormous_cards():
     for card in [no_blank_lines, all_ties, deep, one_gap]:
         records, _ = read([card])
         assert records[0]["doubtful"]
+    check_round([all_ties, deep, one_gap, "\x1b: " * 20_000 + "a"])
 
 
 check_catalog()
