@@ -54,6 +54,9 @@ fn word_depths(chars: [Char]) -> List<Int> {
   guess_depths = nesting.guess_depths(chars)
   var depths = List<Int>()
   for at, char in chars {
+    invariant depths == bracketing(chars[..at], 0, guesses.unopened(chars[at..], 0))
+
+    proof guesses.waiting_of_join([char], chars[at + 1..], 0, 0)
     if not is_punctuation(char) { depths.push(guess_depths[at]) }
   }
 
