@@ -57,18 +57,83 @@ Name any number of files, or none to read standard input.
 | Option | What it does |
 |-|-|
 | `--review FILE` | Saves the doubtful list there, so that only the records are printed |
+| `--decisions FILE` | Takes the divisions that were chosen in that edited list. It can be given several times |
 | `--json` | Writes a JSON object on each line, whose `type` is `record` or `review` |
 | `--divisions N` | Shows up to N divisions of a doubtful card. It's 16 by default, and at least 2 |
 
     tmp/cardreader --json --review tmp/doubtful.jsonl examples/cards.txt > tmp/records.jsonl
 
 It exits with 0 even if some cards are doubtful, with 2 for a wrong option, a file that can't be
-read or an output that's refused, and with 3 if output couldn't be written. 100,000 cards take about
-five seconds.
+read, or a decision or an output that's refused, and with 3 if output couldn't be written. 100,000
+cards take five to seven seconds.
 
 `--review` replaces a regular file only if it's empty or an earlier list, in either form. That's a
 file whose first line is `Doubtful cards: N of M`, or is a JSON object whose `type` is `review`. Any
-other is refused and left as it was, and so is an input, whatever it holds.
+other is refused and left as it was. So is a list that has a `chosen` line, and so is an input,
+whatever it holds. A decisions file is an input, so standard output can't go to it either.
+
+## Deciding the doubtful cards
+**Run** it, and save the list in its text form:
+
+    tmp/cardreader --review tmp/list1.txt examples/cards.txt > tmp/records.txt
+
+**Decide** by editing tmp/list1.txt. To pick a division, replace its line `division K, score S` with
+`chosen`, in any letter case. An entry without `chosen` decides nothing.
+
+    examples/cards.txt:4
+      card: Star trek: Voyager/by Paul Ruditis.--New York:Pocket Books,2003.
+      doubt: the best divisions score equally
+      division 1, score 24
+      * title: Star trek: Voyager
+        contributor: by Paul Ruditis
+        place: New York
+        publisher: Pocket Books
+        date: 2003
+      chosen
+      * title: Star trek
+      * subtitle: Voyager
+        contributor: by Paul Ruditis
+        place: New York
+        publisher: Pocket Books
+        date: 2003
+
+**Run again** with that file, and a new name for the list of what's still doubtful:
+
+    tmp/cardreader --decisions tmp/list1.txt --review tmp/list2.txt examples/cards.txt
+
+The card gets exactly the chosen fields, and is off the list. In JSON, its record has
+`"decided":true` after `"doubtful":false`.
+
+    examples/cards.txt:4 (decided)
+      title: Star trek
+      subtitle: Voyager
+      contributor: by Paul Ruditis
+      place: New York
+      publisher: Pocket Books
+      date: 2003
+
+Keep tmp/list1.txt, and name it in every later run, along with tmp/list2.txt once that's edited too.
+A decision applies to every card with exactly that text, as the list would show it, whatever its
+file or line. One that matches no card is reported on standard error, and the run goes on.
+
+The decision is the `label: text` lines below `chosen`, up to the next division, `chosen`,
+`More divisions` line or blank line. You can retype them, with any punctuation, and with the labels
+in any order. Indentation, stars and extra spaces don't matter. A card needn't have been listed:
+
+    card: Client/Server Computing.--New York:Wiley,1995.
+    chosen
+    title: Client/Server Computing
+    place: New York
+    publisher: Wiley
+    date: 1995
+
+Every decision is checked, even if no card matches it. The run is refused, with the file and the
+line, and writes nothing if:
+- The fields don't have the card's words, whole and in order, each inside as many pairs of square
+  brackets as on the card. So `[London : Dent]` divides as `[London]` and `[Dent]`.
+- `chosen` has no fields, or no `card:` above it in its entry.
+- A label is unknown, a field is empty, or a line is of no kind that belongs in a list.
+- Two decisions for one card differ.
 
 ## How it decides
 The labels, in their conventional order, are title, parallel title, subtitle, contributor, edition,
@@ -83,14 +148,14 @@ A period that ends an area or the card stays after a month's abbreviation only i
 that abbreviation is a number or another month. So "12 Oct." and "Jan.-Dec." keep it, and "El viejo
 y el mar" and "Li Jun" don't. Inside a field, as in "Sept. 1950", it always stays.
 
-A card is doubtful for any of these reasons, given here by their names in JSON:
+An undecided card is doubtful for any of these reasons, given here by their names in JSON:
 
 | Doubt | Meaning |
 |-|-|
 | `tie` | The best divisions score equally |
 | `close_call` | Another division is within 2 points of the best |
 | `remainder` | Some words fit no field |
-| `kept_separator` | A mark that looks like a separator was left in a field |
+| `kept_separator` | A mark that looks like a separator was left in a field, like the dash of "Austen; --2nd ed." |
 | `unused_slash` | The title has a slash, and no contributor was found |
 | `stray_bracket` | A square bracket has no partner |
 | `no_publisher`, `no_date` | That field wasn't found |
@@ -99,7 +164,7 @@ A card is doubtful for any of these reasons, given here by their names in JSON:
 | `wide_mark` | The card has full-width punctuation, which isn't read as marks |
 
 The full-width `：` `／` `；` `＝` `［` `］` count as part of the words. They divide nothing, and a guess
-in those brackets can be cut in two, so a card with any of them is always doubtful.
+in those brackets can be cut in two, so a card with any of them is doubtful until it's decided.
 
 ## How often it's right
 **A card can be misread and not be listed.** For instance, on a card with no spaced colon,
@@ -119,7 +184,7 @@ been tried, so expect those to do worse.
 The proofs start from a card's text, once its lines are joined, and cover every card on which the
 program doesn't panic or run out of memory. They say nothing about whether a reading is correct.
 
-**Proved,** of every division that's kept for a card, including its record:
+**Proved,** of every division that's kept for an undecided card, including its record:
 - Each word is in exactly one field or remainder, whole and in order. A word is a run of anything
   but spaces, dashes, square brackets and `: / ; = , .`
 - Each word is inside as many pairs of square brackets in its field as it was on the card, even if
@@ -141,18 +206,30 @@ program doesn't panic or run out of memory. They say nothing about whether a rea
 Those take the marks, the points and which cuts are allowed as given. A separator that isn't found,
 or a bad weight, would leave them true.
 
+**Proved,** of decisions, once they've been read from their files:
+- A decision passes its check exactly if it has fields, and they have the words of its `card:` line,
+  whole and in order, each inside as many pairs of square brackets.
+- A decided card's fields have that card's own words and guesses in the same way, and are exactly
+  the chosen ones. For a card with control characters, the words and guesses are instead checked on
+  every run, and its labels and punctuation are only tested.
+- A second decision for a card is refused exactly if it differs from the first. Adding a decision
+  changes no earlier one, and decides no other text.
+- A card for which a decision is found adds one record to the output, made from that decision, and
+  nothing to the list. Any other card's record and entry are made without the decisions.
+
 **Also proved:**
-- A card with a second division, or with a remainder in its record, has a doubt.
-- A card has the doubt `wide_mark` exactly if it has one of those six full-width characters.
-- Adding a card to the output adds one record, and one entry to the list exactly if it has a doubt.
-  What that record and entry say is only tested.
-- The list is saved only once the system has said that its file is none of the inputs, and isn't
-  where the records go. (That it's the file that `--review` names is checked at run time, by the
-  limits in package.stet.)
-- The list is saved only if its file passed the latest check of what it holds. The check itself,
-  and that it's made again once the cards have been read, are only tested.
+- An undecided card with a second division, or with a remainder in its record, has a doubt.
+- It has the doubt `wide_mark` exactly if it has one of those six full-width characters.
+- Adding it to the output adds one record, and one entry to the list exactly if it has a doubt.
+  What any record or entry says is only tested.
+- The list is saved only once the system has said that its file is none of the inputs, including the
+  decisions files, and isn't where the records go. (That it's the file that `--review` names is
+  checked at run time, by the limits in package.stet.)
+- The list is saved only if its file passed the latest checks of what it holds: that it's a list,
+  and that it has no `chosen` line. The checks themselves, and that they're made again once the
+  cards have been read, are only tested.
 - If standard output is found to be a file, records are printed only once the system has said that
-  it's none of the inputs.
+  it's none of the inputs, including the decisions files.
 
 The last three don't cover a file that's changed or swapped after it's checked. Nor is printing
 refused onto a file whose cards come through a pipe, as in `cat a | cardreader >> a`.
@@ -165,6 +242,9 @@ refused onto a file whose cards come through a pipe, as in `cat a | cardreader >
 - When a month's abbreviation keeps its period, and that `;--` and `:--` divide as a spaced dash
   does, or else get the card listed.
 - That a card is listed if its date runs on, or if it's two cards with no blank line between them.
+- That a card is listed if a whole dash starts the field after a colon or a semicolon.
+- Reading a decisions file, finding each card's decision, and what refusals and warnings say.
+  Divisions of generated cards are chosen in their lists, to see that they become the records.
 - Splitting a file into cards, against a plain model, and that every card reaches the output.
 - What's printed. Generated cards go through the command, and its records, list and JSON are read
   back, to see that every word, guess, doubt, division and star is there.
@@ -173,4 +253,5 @@ refused onto a file whose cards come through a pipe, as in `cat a | cardreader >
 - That the program doesn't panic, on generated and damaged input and on some enormous cards.
 
 The claims about a card are at the top of `read`, in src/reading.stet. The terms that they use are
-in src/meaning.stet, guesses.stet, totals.stet, order.stet and fields.stet.
+in src/meaning.stet, guesses.stet, totals.stet, order.stet and fields.stet. Those about decisions are
+in src/decisions.stet, wording.stet and batch.stet.
