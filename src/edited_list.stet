@@ -42,7 +42,8 @@ fn read_field(source: Str, line: Str) -> Field {
   slot = Slot.all.first_where(known => known.label == label)
     else fail Refusal { source, reason: "\"{label}\" isn't the label of a field" }
 
-  if text.is_blank() { fail Refusal { source, reason: "the {label} is empty" } }
+  // `is_blank` would be wrong here, since a zero-width character is a word on a card.
+  if text.is_empty() { fail Refusal { source, reason: "the {label} is empty" } }
   Field { slot, chars: text.trim().char_list() }
 }
 

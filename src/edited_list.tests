@@ -124,3 +124,9 @@ test "every division of every short jumble of brackets and marks reads back from
     }
   }
 }
+
+test "a field that's only a zero-width character isn't empty" {
+  word = each("\u{feff}", "\u{200b}", "\u{2060}")
+  expect decided("card: Emma. -- {word}\nchosen\ntitle: Emma\nremainder: {word}")
+    == ["d:2 Emma. -- {word} => title: Emma | remainder: {word}"]
+}
