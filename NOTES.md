@@ -1,7 +1,7 @@
 # Notes
 
 ## Open questions about the spec
-- **Should a reviewer be able to divide a card at a full-width mark?** Today they can't. README.md counts those marks as part of the words, so "Emma：a" is one word, and a decision with the title "Emma" and the subtitle "a novel" is refused. The card can be decided only with that word whole.
+- **May a decision join or part the words of a card that's like it?** Today it can't. With spaces ignored, "480p." is like "480 p.", and "The rapist" is like "Therapist". The ticket gives such a card the fields as the reviewer spaced them, but that would change its words, against rules 1 and 10. So those rules win, and the card needs a decision with its own words. Without one, it's read as if there were no decisions, and nothing points that out. The same goes for a rare dash that has always been read as part of a word, such as `－` or `⸺`.
 
 ## Rules that must always hold
 1. Every word of my card is in exactly one field or in the remainder, whole and in the order that I typed it.
@@ -12,9 +12,9 @@
 6. The files that the libraries sent are never changed. `--review` never replaces a file of cards, however those cards reach the command, and even if they don't.
 7. An undecided card with full-width separators or brackets is always on the doubtful list.
 8. Of the 200 held-out cards, at most 14 are misread, and at most 2 of those aren't listed.
-9. A decision is never lost or overruled: its card gets exactly those fields, and its file is never replaced.
+9. A decision is never lost or overruled: a card with exactly its text gets exactly those fields, and its file is never replaced.
 10. No decision can lose, add, change or reorder a word, or move one into or out of brackets.
-11. A decision changes no other card's record or entry in the list.
+11. A decision changes no record or entry in the list, except for its own card and cards like it.
 
 ## Other rules
 - Areas that the spec doesn't name follow ISBD. An author's heading above the description isn't recognized, and is read as part of the title.
@@ -45,4 +45,6 @@
 - A decision's brackets are paired in each field by itself. A bracket with no partner is punctuation, so a reviewer can add or drop one, and a field can be all punctuation.
 - In a decision, a control character and its spelled-out form are the same. A decided record has whichever its own card has.
 - Two decisions are equal if they have the same labels and texts, punctuation included.
-- Only one mistake in the decisions is reported in a run. Each `chosen` that matches no card gets its own line on standard error, before the records are written.
+- Spaces are ignored before dashes are counted, so "1987- -- 3 v." is like "1987 -- 3 v.", and takes its date as the reviewer typed it. A dash is the minus sign or anything that Unicode classes as dash punctuation.
+- All the decisions that a card is like have to agree, even those whose words are joined or parted differently. It then takes the first that has its own words.
+- Only one mistake in the decisions is reported in a run. Each `chosen` that no card is like gets its own line on standard error, before the records are written.
