@@ -1,5 +1,6 @@
 // What a reviewer has decided that a card's fields are.
 import ./fields { Field }
+import ./likeness { Likeness, likeness }
 import ./report { printable }
 import ./wording
 import ./words
@@ -50,8 +51,8 @@ fn respelled(chosen: [Field], card: [Char]) -> List<Field> {
   found
 }
 
-// The record of a card that the list would show as this decision's. A card can have "<U+001B>"
-// typed on it too, so only the card can say which of those stand for control characters.
+// The record of a card that the list would show with this decision's words. A card can have
+// "<U+001B>" typed on it too, so only the card can say which of those stand for control characters.
 pub fn Decision.fields_for(self, card: Str) -> List<Field> {
   claim wording.is_kept(card.char_list(), result)
   claim if card == @card { result == @fields }
@@ -65,10 +66,28 @@ pub fn Decision.fields_for(self, card: Str) -> List<Field> {
   restored
 }
 
+// Two decisions agree if they have the same outline: the same labels in order, with alike texts.
+type Outline = List<(Text, Likeness)>
+
+fn Decision.outline(self) -> Outline {
+  @fields.map(field => ("{field.slot.label}", likeness(field.chars)))
+}
+
+// The decisions for texts that are alike.
+data Family {
+  outline: Outline?,  // This is none once any two of them disagree.
+  // "New York" is like "NewYork", but a decision mustn't join or part a card's words. So this has
+  // the card of the first decision with each list of words.
+  first_by_words: Map<Words, Text> = Map(),
+}
+
+type Words = List<List<Char>>
+
 data Mention { source: Text, card: Text }
 
 pub type Decisions {
   pub readonly by_card: Map<Text, Decision> = Map(),
+  families: Map<Likeness, Family> = Map(),
   mentions: List<Mention> = [],  // There's one for each `chosen`, even where two are equal.
 }
   claim every card, decision in @by_card { decision.card == card }
@@ -83,7 +102,7 @@ pub fn Decisions.add(edit self, decision: Decision) {
     @by_card.get(decision.card) is some(kept) and kept.fields == decision.fields
   }
 
-  // It overrules no earlier one, and decides no other card.
+  // It overrules no earlier one, and is no other card's own.
   claim every card: Text {
     if card != decision.card or (old @by_card).has(card) {
       @by_card.get(card) == (old @by_card).get(card)
@@ -97,12 +116,27 @@ pub fn Decisions.add(edit self, decision: Decision) {
     }
   } else {
     @by_card[decision.card] = decision
+    chars = decision.card.char_list()
+    outline = decision.outline()
+    edit family = @families.get_or_insert(likeness(chars), Family { outline })
+    if family.outline != outline { family.outline = none }
+    _ = family.first_by_words.get_or_insert(wording.spellings(chars), decision.card)
   }
 
   @mentions.push(Mention { source: decision.source, card: decision.card })
 }
 
-pub fn Decisions.for_card(self, card: Str) -> read Decision? { @by_card.get(printable(card)) }
+// A card's own decision comes first. Otherwise, if those for texts like it all agree, it takes the
+// first that has its words.
+pub fn Decisions.for_card(self, card: Str) -> read Decision? {
+  shown = printable(card)
+  if @by_card.get(shown) is some(own) { return own }
+
+  chars = shown.char_list()
+  family = try @families.get(likeness(chars))
+  if family.outline is none { return none }
+  @by_card.get(try family.first_by_words.get(wording.spellings(chars)))
+}
 
 // Where the decisions are that are for none of these cards.
 pub fn Decisions.sources_except(self, cards: Set<Text>) -> List<Text> {

@@ -58,3 +58,12 @@ pub fn words_and_guesses(text: Str) -> List<(Text, Bool)> {
 
   found
 }
+
+// Whether two texts are the same, apart from their spaces and the dashes in these samples.
+pub fn are_alike(one: Str, other: Str) -> Bool { squeezed(one) == squeezed(other) }
+
+fn squeezed(text: Str) -> Text {
+  var short = text.replace(" ", "").replace("—", "-")
+  while short.contains("--") { short = short.replace("--", "-") }
+  short
+}
