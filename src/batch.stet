@@ -1,6 +1,7 @@
 // Reads the cards of one file after another, and gathers what there is to write about them.
 import ./decisions { Decision, Decisions }
 import ./json_report
+import ./likeness { Likeness }
 import ./paragraphs { Paragraph }
 import ./reading { Limit }
 import ./report { Entry, Record }
@@ -11,7 +12,7 @@ pub type Batch {
   format: Format,
   limit: Limit,
   decisions: Decisions,
-  decided_cards: Set<Text> = Set(),
+  matched: Set<Likeness> = Set(),
   pub readonly records: Text = "",
   reviews: Text = "",
   card_count: Int = 0,
@@ -68,9 +69,9 @@ fn Batch.add_card(edit self, file: Str, card: Paragraph) {
   claim identical(@decisions, old @decisions)
 
   @card_count += 1
+  if @decisions.likeness_matched(card.text) is some(found) { @matched.add(found) }
   if @decisions.for_card(card.text) is some(decision) {
     @records.add(@format.decided(file, card, decision))
-    @decided_cards.add(decision.card)
     return
   }
 
@@ -86,8 +87,8 @@ pub fn Batch.add_file(edit self, name: Str, contents: [u8]) {
   for card in paragraphs.split(contents) { @add_card(name, card) }
 }
 
-// The file and line of each decision that has matched no card so far.
-pub fn Batch.unmatched(self) -> List<Text> { @decisions.sources_except(@decided_cards) }
+// The file and line of each decision that no card so far has been like.
+pub fn Batch.unmatched(self) -> List<Text> { @decisions.sources_except(@matched) }
 
 pub fn Batch.review_list(self) -> Text {
   match @format {

@@ -138,7 +138,15 @@ pub fn Decisions.for_card(self, card: Str) -> read Decision? {
   @by_card.get(try family.first_by_words.get(wording.spellings(chars)))
 }
 
-// Where the decisions are that are for none of these cards.
-pub fn Decisions.sources_except(self, cards: Set<Text>) -> List<Text> {
-  @mentions.filter(mention => not cards.has(mention.card)).map(mention => mention.source)
+// The card's likeness, if any decision is for a text like it.
+pub fn Decisions.likeness_matched(self, card: Str) -> Likeness? {
+  found = likeness(printable(card).char_list())
+  if @families.has(found) { found } else { none }
+}
+
+// Where the decisions are whose cards have none of these likenesses.
+pub fn Decisions.sources_except(self, matched: Set<Likeness>) -> List<Text> {
+  @mentions
+    .filter(mention => not matched.has(likeness(mention.card.char_list())))
+    .map(mention => mention.source)
 }

@@ -854,3 +854,24 @@ test "of decisions that agree, a card takes its own, or else that of the first f
     }
   })
 }
+
+test "a decision isn't reported if a card is like it, though it takes another or none"
+    with scenarios {
+  title = each(spaced_title, parted_title)
+  input = each(tight_trek, hyphen_trek, tight_trek.replace("New York", "NewYork"))
+  with_tool(() => {
+    write_file("d", trek_decision(tight_trek, whole_title) + trek_decision(spaced_trek, title))
+    write_file("e", client_decision)
+    expect run_command("--decisions d --decisions e", input).stderr
+      == "e:2: no card matches this decision\n"
+  })
+}
+
+test "an alike card with other words is read as if there were no decisions" with scenarios {
+  (typed, retyped) = each(("New York", "NewYork"), ("Ruditis", "Rud itis"), ("--", "－"))
+  input = tight_trek.replace(typed, retyped)
+  with_tool(() => {
+    write_file("d", trek_decision(tight_trek, parted_title))
+    expect run_command("--decisions d", input) == run_command("", input)
+  })
+}
