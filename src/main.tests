@@ -875,3 +875,73 @@ test "an alike card with other words is read as if there were no decisions" with
     expect run_command("--decisions d", input) == run_command("", input)
   })
 }
+
+// These are few, so that drawn typings are often the same or alike.
+data Typing { is_spaced: Bool, has_em_dash: Bool, has_joined_words: Bool, is_other_book: Bool }
+
+fn Typing.title(self, colon: Str) -> Text {
+  "{if @is_other_book { "Dune" } else { "Emma" }}{colon}a novel"
+}
+
+fn Typing.place(self) -> Text {
+  if @has_joined_words { "NewYork" } else { "New York" }
+}
+
+fn Typing.card(self) -> Text {
+  "{@title(if @is_spaced { " : " } else { ":" })}.{if @has_em_dash { "—" } else { "--" }}{@place()}"
+}
+
+table Cut | colon: Str {
+  tight   | ":"
+  spaced  | " : "
+  parted  | "\n  subtitle: "
+}
+
+fn Typing.fields(self, cut: Cut) -> Text { "  title: {@title(cut.colon)}\n  place: {@place()}\n" }
+
+// The fields that README.md gives a card, or none if it stays undecided.
+fn fields_by_model(card: Str, chosen: [(Text, Text)]) -> Text? {
+  if chosen.first_where(((text, _)) => text == card) is some((_, own)) { return own }
+  alike = chosen.filter(((text, _)) => are_alike(text, card))
+  if not alike.all(((_, fields)) => are_alike(fields, alike[0].1)) { return none }
+  (try alike.first_where(((text, _)) => is_same_book(text, card))).1
+}
+
+test "drawn typings are decided, and drawn decisions reported, as a plain model says" (
+  drawn: List<(Typing, Cut)>,
+  typings: List<Typing>,
+) with scenarios {
+  var chosen = List<(Text, Text)>()
+  for (typing, cut) in drawn {
+    if chosen.any(((text, _)) => text == typing.card()) { continue }  // That could be refused.
+    chosen.push((typing.card(), typing.fields(cut)))
+  }
+
+  cards = typings.map(typing => typing.card())
+  with_tool(() => {
+    var options = "", warnings = ""
+    for at, (text, fields) in chosen {
+      write_file("d{at}", "card: {text}\nchosen\n{fields}")
+      options.add(" --decisions d{at}")
+      if not cards.any(card => are_alike(card, text)) {
+        warnings.add("d{at}:2: no card matches this decision\n")
+      }
+    }
+
+    // A decided card is blanked out of the plain run, so that the others keep their lines.
+    undecided = cards.map(card => if fields_by_model(card, chosen) is none { card } else { "" })
+    plain = run_command("--review plain", input: undecided.join("\n\n")).stdout
+    var others = plain.split_text("\n\n").list().reversed(), expected = ""
+    for at, card in cards {
+      if fields_by_model(card, chosen) is some(fields) {
+        expected.add("stdin:{2 * at + 1} (decided)\n{fields}\n")
+      } else {
+        expected.add("{others.pop() else panic("it has a record")}\n\n")
+      }
+    }
+
+    expect run_command("--review list{options}", input: cards.join("\n\n"))
+      == CommandResult { stdout: expected, stderr: warnings }
+    expect (read_file("list") else "").cut('\n').1 == (read_file("plain") else "").cut('\n').1
+  })
+}

@@ -98,24 +98,51 @@ def check_catalog():
     check_round([card for card, _ in made])
 
 
-def check_round(cards):
-    """Chooses the last division of every listed card, which should leave none on the list."""
+def likeness(text):
+    return re.sub("[-–—]+", "-", text.replace(" ", ""))
+
+
+def retyped(card):
+    """Returns another typing of the card, with the same words."""
+    return " ".join(re.sub("([:/;])", r" \1 ", card).replace("-", "–").split())
+
+
+def outline(fields):
+    return [(field["label"], likeness(field["text"])) for field in fields]
+
+
+def check_round(originals):
+    """Chooses the last division of every listed card, and reads another typing of each card too.
+    Only a typing that has no decision, or has some that disagree, should be left as it was."""
+    cards = originals + [retyped(card) for card in originals]
     before, reviews = read(cards)
     subprocess.run(
-        [os.environ["PROGRAM"], "--review", "list"], input="\n\n".join(cards).encode(),
+        [os.environ["PROGRAM"], "--review", "list"], input="\n\n".join(originals).encode(),
         stdout=subprocess.DEVNULL, check=True, timeout=120,
     )
     listed = pathlib.Path("list").read_text("utf-8").split("\n\n")
     edited = [re.sub(r"(?s)(.*\n)  division [^\n]*", r"\1chosen", entry, count=1) for entry in listed[1:]]
     pathlib.Path("decisions").write_text("\n\n".join(edited), "utf-8")
 
+    own, alike = {}, {}
+    for card, record in zip(originals, before):
+        if record["doubtful"]:
+            own[card] = reviews[record["line"]]["divisions"][-1]["fields"]
+            alike.setdefault(likeness(card), []).append(own[card])
+    agreed = {
+        key: choices[0] for key, choices in alike.items()
+        if all(outline(fields) == outline(choices[0]) for fields in choices)
+    }
+
     after, left = read(cards, "--decisions", "decisions")
-    assert reviews and not left
-    for old, new in zip(before, after):
-        if old["doubtful"]:
-            chosen = reviews[old["line"]]["divisions"][-1]["fields"]
+    assert own and agreed
+    for card, old, new in zip(cards, before, after):
+        chosen = own.get(card) or agreed.get(likeness(card))
+        if chosen:
             old.update(doubtful=False, decided=True, fields=chosen)
+            reviews.pop(old["line"], None)
         assert new == old, str(new)[:200]
+    assert left == reviews
 
 
 def check_enormous_cards():
@@ -130,5 +157,19 @@ def check_enormous_cards():
     check_round([all_ties, deep, one_gap, "\x1b: " * 20_000 + "a"])
 
 
+def check_many_typings():
+    """Every way to space one card, with half of them decided, mustn't take quadratic time."""
+    cards = [
+        "a" + "".join(" b" if number >> at & 1 else "b" for at in range(14)) + colon + "c"
+        for colon in [":", " : "] for number in range(1 << 14)
+    ]
+    decisions = [f"card: {card}\nchosen\ntitle: {card}\n" for card in cards[:1 << 14]]
+    pathlib.Path("decisions").write_text("\n".join(decisions), "utf-8")
+    records, _ = read(cards, "--decisions", "decisions")
+    for card, record in zip(cards, records):
+        assert record["fields"] == [{"label": "title", "text": card.replace(" : ", ":")}], card
+
+
 check_catalog()
+check_many_typings()
 check_enormous_cards()
