@@ -129,6 +129,8 @@ pub fn Decisions.add(edit self, decision: Decision) {
 // A card's own decision comes first. Otherwise, if those for texts like it all agree, it takes the
 // first that has its words.
 pub fn Decisions.for_card(self, card: Str) -> read Decision? {
+  if @by_card.is_empty() { return none }  // This keeps a run without decisions fast.
+
   shown = printable(card)
   if @by_card.get(shown) is some(own) { return own }
 
@@ -140,6 +142,8 @@ pub fn Decisions.for_card(self, card: Str) -> read Decision? {
 
 // The card's likeness, if any decision is for a text like it.
 pub fn Decisions.likeness_matched(self, card: Str) -> Likeness? {
+  if @by_card.is_empty() { return none }
+
   found = likeness(printable(card).char_list())
   if @families.has(found) { found } else { none }
 }
