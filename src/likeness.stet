@@ -1,5 +1,6 @@
 // Tells whether two texts differ only in how they were spaced, and in the dashes that were typed.
 import unicode
+import ./meaning
 import ./words
 
 // This takes in the rare dashes that are read as part of a word.
@@ -12,13 +13,12 @@ pub type Likeness = List<Char>
 
 // Leaves out the spaces, and then makes one hyphen of each run of dashes.
 pub fn likeness(chars: [Char]) -> Likeness {
+  claim result == meaning.squeezed(chars)
+
   var kept = List<Char>()
   for char in chars {
-    if is_any_dash(char) {
-      if kept.last() != '-' { kept.push('-') }
-    } else if char != ' ' {
-      kept.push(char)
-    }
+    if char == ' ' { continue }
+    if not is_any_dash(char) { kept.push(char) } else if kept.last() != '-' { kept.push('-') }
   }
 
   kept

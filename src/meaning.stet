@@ -1,4 +1,6 @@
-// What the claims mean by a card's words. This is written apart from the code, and is never built.
+// What the claims mean by a card's words, and by texts that are alike. This is written apart from
+// the code, and is never built.
+import unicode
 
 pub spec fn is_word_char(char: Char) -> Bool {
   char is not ' ' | ':' | '/' | ';' | '=' | ',' | '.' | '[' | ']'
@@ -61,4 +63,38 @@ pub proof fn words_before_grows(chars: [Char], start: Int, end: Int) {
   claim (words_before(chars, start) == words_before(chars, end)) == has_no_words(chars, start, end)
 
   if start < end { words_before_grows(chars, start, end - 1) }
+}
+
+spec fn is_dash_of_any_kind(char: Char) -> Bool {
+  char is '-' | '\u{2010}'..='\u{2015}' | '\u{2212}' or unicode.category(char) is :dash_punctuation
+}
+
+// The text without its spaces, and then with one hyphen for each run of dashes.
+pub spec fn squeezed(chars: [Char]) -> [Char] {
+  last = chars.last() else return []
+  before = squeezed(chars[..chars.size - 1])
+  if last == ' ' { return before }
+  if not is_dash_of_any_kind(last) { return before + [last] }
+  if before.last() == '-' { before } else { before + ['-'] }
+}
+
+pub spec fn are_alike(one: [Char], other: [Char]) -> Bool { squeezed(one) == squeezed(other) }
+
+pub spec fn without_spaces_or_dashes(chars: [Char]) -> [Char] {
+  chars.filter(char => char != ' ' and not is_dash_of_any_kind(char))
+}
+
+// A check on the definition above: no letter, digit or other mark can differ between alike texts.
+pub proof fn only_spaces_and_dashes_differ(one: [Char], other: [Char]) {
+  require are_alike(one, other)
+  claim without_spaces_or_dashes(one) == without_spaces_or_dashes(other)
+
+  squeezing_keeps_the_rest(one)
+  squeezing_keeps_the_rest(other)
+}
+
+proof fn squeezing_keeps_the_rest(chars: [Char]) {
+  claim without_spaces_or_dashes(squeezed(chars)) == without_spaces_or_dashes(chars)
+
+  if chars.size > 0 { squeezing_keeps_the_rest(chars[..chars.size - 1]) }
 }
