@@ -1,6 +1,7 @@
 // What a reviewer has decided that a card's fields are.
 import ./fields { Field }
 import ./likeness { Likeness, likeness }
+import ./meaning { are_alike, squeezed, words_in }
 import ./report { printable }
 import ./wording
 import ./words
@@ -55,9 +56,9 @@ fn respelled(chosen: [Field], card: [Char]) -> List<Field> {
 // "<U+001B>" typed on it too, so only the card can say which of those stand for control characters.
 pub fn Decision.fields_for(self, card: Str) -> List<Field> {
   claim wording.is_kept(card.char_list(), result)
-  claim if card == @card { result == @fields }
+  claim if card == @card or wording.is_kept(card.char_list(), @fields) { result == @fields }
 
-  if card == @card { return @fields }
+  if card == @card or wording.first_difference(card.char_list(), @fields) is none { return @fields }
   restored = respelled(@fields, card.char_list())
   if wording.first_difference(card.char_list(), restored) is not none {
     panic("spelling out a control character neither parts nor joins words")
@@ -69,15 +70,24 @@ pub fn Decision.fields_for(self, card: Str) -> List<Field> {
 // Two decisions agree if they have the same outline: the same labels in order, with alike texts.
 type Outline = List<(Text, Likeness)>
 
+spec fn agree(one: Decision, other: Decision) -> Bool { outline_of(one) == outline_of(other) }
+
+spec fn outline_of(decision: Decision) -> [(Text, List<Char>)] {
+  decision.fields.map(field => ("{field.slot.label}", squeezed(field.chars)))
+}
+
 fn Decision.outline(self) -> Outline {
+  claim result == outline_of(self)
+
   @fields.map(field => ("{field.slot.label}", likeness(field.chars)))
 }
 
-// The decisions for texts that are alike.
+// The decisions for texts that are alike, each named by its card.
 data Family {
-  outline: Outline?,  // This is none once any two of them disagree.
+  first: Text,
+  dissenter: Text? = none,  // This is one that disagrees with the first.
   // "New York" is like "NewYork", but a decision mustn't join or part a card's words. So this has
-  // the card of the first decision with each list of words.
+  // the first with each list of words.
   first_by_words: Map<Words, Text> = Map(),
 }
 
@@ -85,12 +95,50 @@ type Words = List<List<Char>>
 
 data Mention { source: Text, card: Text }
 
+// The first of these cards that has this likeness and these words.
+spec fn first_typing(cards: [Text], key: [Char], spelled: [List<Char>]) -> Text? {
+  cards.first_where(card => {
+    squeezed(card.char_list()) == key and words_in(card.char_list()) == spelled
+  })
+}
+
+spec fn all_agree(by_card: Map<Text, Decision>, key: [Char]) -> Bool {
+  every card, one in by_card {
+    every text, other in by_card {
+      if squeezed(card.char_list()) == key == squeezed(text.char_list()) { agree(one, other) }
+    }
+  }
+}
+
 pub type Decisions {
   pub readonly by_card: Map<Text, Decision> = Map(),
   families: Map<Likeness, Family> = Map(),
   mentions: List<Mention> = [],  // There's one for each `chosen`, even where two are equal.
 }
   claim every card, decision in @by_card { decision.card == card }
+  claim every card, decision in @by_card {
+    @families.get(squeezed(card.char_list())) is some(family)
+      and (any spelled, _ in family.first_by_words { spelled == words_in(card.char_list()) })
+      and (family.dissenter is not none
+        or (@by_card.get(family.first) is some(first) and agree(first, decision)))
+  }
+  claim every key, family in @families {
+    every spelled, card in family.first_by_words {
+      @by_card.has(card)
+        and squeezed(card.char_list()) == key
+        and words_in(card.char_list()) == spelled
+        and first_typing(@by_card.keys(), key, spelled) == card
+    }
+  }
+  claim every key, family in @families {
+    @by_card.get(family.first) is some(first)
+      and squeezed(family.first.char_list()) == key
+      and if family.dissenter is some(card) {
+        squeezed(card.char_list()) == key
+          and @by_card.get(card) is some(other)
+          and not agree(first, other)
+      }
+  }
 
 pub fn Decisions.new() -> Decisions { Decisions {} }
 
@@ -115,12 +163,28 @@ pub fn Decisions.add(edit self, decision: Decision) {
       fail Refusal { source: decision.source, reason }
     }
   } else {
-    @by_card[decision.card] = decision
     chars = decision.card.char_list()
-    outline = decision.outline()
-    edit family = @families.get_or_insert(likeness(chars), Family { outline })
-    if family.outline != outline { family.outline = none }
-    _ = family.first_by_words.get_or_insert(wording.spellings(chars), decision.card)
+    (key, spelled) = (likeness(chars), wording.spellings(chars))
+    spec cards = @by_card.keys()
+    prove if not (@families.get(key) is some(kin) and kin.first_by_words.has(spelled)) {
+      first_typing(cards, key, spelled) is none
+    }
+
+    @by_card[decision.card] = decision
+    prove @by_card.keys() == cards + [decision.card]
+    prove every other_key, kin in @families {
+      every other_words, card in kin.first_by_words {
+        first_typing(cards + [decision.card], other_key, other_words) == card
+      }
+    }
+
+    prove if first_typing(cards, key, spelled) is none {
+      first_typing(cards + [decision.card], key, spelled) == decision.card
+    }
+
+    edit family = @families.get_or_insert(key, Family { first: decision.card })
+    if @by_card[family.first].outline() != decision.outline() { family.dissenter = decision.card }
+    _ = family.first_by_words.get_or_insert(spelled, decision.card)
   }
 
   @mentions.push(Mention { source: decision.source, card: decision.card })
@@ -129,6 +193,28 @@ pub fn Decisions.add(edit self, decision: Decision) {
 // A card's own decision comes first. Otherwise, if those for texts like it all agree, it takes the
 // first that has its words.
 pub fn Decisions.for_card(self, card: Str) -> read Decision? {
+  spec listed = printable(card).char_list()
+  claim if @by_card.get(printable(card)) is some(own) { result == own }
+
+  // Whichever it takes is for a text that's like it, and has the same words.
+  claim if result is some(taken) {
+    @by_card.get(taken.card) == taken
+      and are_alike(taken.card.char_list(), listed)
+      and words_in(taken.card.char_list()) == words_in(listed)
+  }
+
+  // It takes another card's only if all those that it's like agree.
+  claim if result is some(taken) and not @by_card.has(printable(card)) {
+    every text, other in @by_card {
+      if are_alike(text.char_list(), listed) { agree(taken, other) }
+    }
+  }
+
+  // And if they do, it takes the first that has its words.
+  claim if not @by_card.has(printable(card)) and all_agree(@by_card, squeezed(listed)) {
+    result?.card == first_typing(@by_card.keys(), squeezed(listed), words_in(listed))
+  }
+
   if @by_card.is_empty() { return none }  // This keeps a run without decisions fast.
 
   shown = printable(card)
@@ -136,7 +222,7 @@ pub fn Decisions.for_card(self, card: Str) -> read Decision? {
 
   chars = shown.char_list()
   family = try @families.get(likeness(chars))
-  if family.outline is none { return none }
+  if family.dissenter is not none { return none }
   @by_card.get(try family.first_by_words.get(wording.spellings(chars)))
 }
 
