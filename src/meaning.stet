@@ -88,13 +88,4 @@ pub spec fn without_spaces_or_dashes(chars: [Char]) -> [Char] {
 pub proof fn only_spaces_and_dashes_differ(one: [Char], other: [Char]) {
   require are_alike(one, other)
   claim without_spaces_or_dashes(one) == without_spaces_or_dashes(other)
-
-  squeezing_keeps_the_rest(one)
-  squeezing_keeps_the_rest(other)
-}
-
-proof fn squeezing_keeps_the_rest(chars: [Char]) {
-  claim without_spaces_or_dashes(squeezed(chars)) == without_spaces_or_dashes(chars)
-
-  if chars.size > 0 { squeezing_keeps_the_rest(chars[..chars.size - 1]) }
 }
