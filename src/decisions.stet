@@ -1,9 +1,10 @@
 // What a reviewer has decided that a card's fields are.
 import ./fields { Field }
+import ./guesses { bracketing }
 import ./likeness { Likeness, likeness }
 import ./meaning { are_alike, squeezed, words_in }
 import ./report { printable }
-import ./wording
+import ./wording { Wording, is_wording_of }
 import ./words
 
 // A mistake in a decisions file. Its source is the file and the line, as in "d.txt:2".
@@ -87,18 +88,17 @@ data Family {
   first: Text,
   dissenter: Text? = none,  // This is one that disagrees with the first.
   // "New York" is like "NewYork", but a decision mustn't join or part a card's words. So this has
-  // the first with each list of words.
-  first_by_words: Map<Words, Text> = Map(),
+  // the first with each wording.
+  first_by_wording: Map<Wording, Text> = Map(),
 }
-
-type Words = List<List<Char>>
 
 data Mention { source: Text, card: Text }
 
-// The first of these cards that has this likeness and these words.
-spec fn first_typing(cards: [Text], key: [Char], spelled: [List<Char>]) -> Text? {
+// The first of these cards that has this likeness, and these words inside these many brackets.
+spec fn first_typing(cards: [Text], key: [Char], spelled: [List<Char>], depths: [Int]) -> Text? {
   cards.first_where(card => {
-    squeezed(card.char_list()) == key and words_in(card.char_list()) == spelled
+    chars = card.char_list()
+    squeezed(chars) == key and words_in(chars) == spelled and bracketing(chars, 0, 0) == depths
   })
 }
 
@@ -116,20 +116,26 @@ pub type Decisions {
   mentions: List<Mention> = [],  // There's one for each `chosen`, even where two are equal.
 }
   claim every card, decision in @by_card { decision.card == card }
+
+  // Each decision is in its family, and agrees with the first unless there's a dissenter.
   claim every card, decision in @by_card {
     @families.get(squeezed(card.char_list())) is some(family)
-      and (any spelled, _ in family.first_by_words { spelled == words_in(card.char_list()) })
+      and (any worded, _ in family.first_by_wording { is_wording_of(card.char_list(), worded) })
       and (family.dissenter is not none
         or (@by_card.get(family.first) is some(first) and agree(first, decision)))
   }
+
+  // A family's index is true.
   claim every key, family in @families {
-    every spelled, card in family.first_by_words {
+    every worded, card in family.first_by_wording {
       @by_card.has(card)
         and squeezed(card.char_list()) == key
-        and words_in(card.char_list()) == spelled
-        and first_typing(@by_card.keys(), key, spelled) == card
+        and is_wording_of(card.char_list(), worded)
+        and first_typing(@by_card.keys(), key, worded.words, worded.depths) == card
     }
   }
+
+  // Its first and its dissenter belong to it, and do disagree.
   claim every key, family in @families {
     @by_card.get(family.first) is some(first)
       and squeezed(family.first.char_list()) == key
@@ -164,27 +170,27 @@ pub fn Decisions.add(edit self, decision: Decision) {
     }
   } else {
     chars = decision.card.char_list()
-    (key, spelled) = (likeness(chars), wording.spellings(chars))
+    (key, worded) = (likeness(chars), Wording.of(chars))
     spec cards = @by_card.keys()
-    prove if not (@families.get(key) is some(kin) and kin.first_by_words.has(spelled)) {
-      first_typing(cards, key, spelled) is none
+    prove if not (@families.get(key) is some(kin) and kin.first_by_wording.has(worded)) {
+      first_typing(cards, key, worded.words, worded.depths) is none
     }
 
     @by_card[decision.card] = decision
     prove @by_card.keys() == cards + [decision.card]
     prove every other_key, kin in @families {
-      every other_words, card in kin.first_by_words {
-        first_typing(cards + [decision.card], other_key, other_words) == card
+      every other, card in kin.first_by_wording {
+        first_typing(cards + [decision.card], other_key, other.words, other.depths) == card
       }
     }
 
-    prove if first_typing(cards, key, spelled) is none {
-      first_typing(cards + [decision.card], key, spelled) == decision.card
+    prove if first_typing(cards, key, worded.words, worded.depths) is none {
+      first_typing(cards + [decision.card], key, worded.words, worded.depths) == decision.card
     }
 
     edit family = @families.get_or_insert(key, Family { first: decision.card })
     if @by_card[family.first].outline() != decision.outline() { family.dissenter = decision.card }
-    _ = family.first_by_words.get_or_insert(spelled, decision.card)
+    _ = family.first_by_wording.get_or_insert(worded, decision.card)
   }
 
   @mentions.push(Mention { source: decision.source, card: decision.card })
@@ -196,11 +202,11 @@ pub fn Decisions.for_card(self, card: Str) -> read Decision? {
   spec listed = printable(card).char_list()
   claim if @by_card.get(printable(card)) is some(own) { result == own }
 
-  // Whichever it takes is for a text that's like it, and has the same words.
+  // Whichever it takes is for a text that's like it, and keeps its words and guesses.
   claim if result is some(taken) {
     @by_card.get(taken.card) == taken
       and are_alike(taken.card.char_list(), listed)
-      and words_in(taken.card.char_list()) == words_in(listed)
+      and wording.is_kept(listed, taken.fields)
   }
 
   // It takes another card's only if all those that it's like agree.
@@ -212,7 +218,8 @@ pub fn Decisions.for_card(self, card: Str) -> read Decision? {
 
   // And if they do, it takes the first that has its words.
   claim if not @by_card.has(printable(card)) and all_agree(@by_card, squeezed(listed)) {
-    result?.card == first_typing(@by_card.keys(), squeezed(listed), words_in(listed))
+    result?.card
+      == first_typing(@by_card.keys(), squeezed(listed), words_in(listed), bracketing(listed, 0, 0))
   }
 
   if @by_card.is_empty() { return none }  // This keeps a run without decisions fast.
@@ -223,7 +230,7 @@ pub fn Decisions.for_card(self, card: Str) -> read Decision? {
   chars = shown.char_list()
   family = try @families.get(likeness(chars))
   if family.dissenter is not none { return none }
-  @by_card.get(try family.first_by_words.get(wording.spellings(chars)))
+  @by_card.get(try family.first_by_wording.get(Wording.of(chars)))
 }
 
 // The card's likeness, if any decision is for a text like it.

@@ -97,3 +97,30 @@ test "any card gets its text back from the spelled-out form" (text: Text) {
   all.add(decision("d:2", printable(card), [(:title, printable(card))]))
   expect texts_for(all, card) == [card]
 }
+
+// The wide dash is a word, so these are alike and have the same words.
+test "no decision moves a word of an alike card into or out of brackets" {
+  var all = Decisions()
+  all.add(decision("d:2", "a [－] -", [(:title, "a [－]")]))
+  expect texts_for(all, "a [-] －") is none
+  expect texts_for(all, "a[－]--") == ["a [－]"]
+}
+
+test "a short jumble takes the decision for another only if it keeps its words and guesses" {
+  alphabet = ["a", " ", "-", "－", "[", "]", "\u{1b}"]
+  jumbles = List.filled_by(alphabet.size.pow(4), number => {
+    "[" + [1, 7, 49, 343].map(unit => alphabet[number / unit % 7]).join("") + "]"
+  })
+
+  for _, cards in jumbles.group_by(card => likeness(card.char_list())) {
+    for decided in cards {
+      var all = Decisions()
+      chosen = decision("d:2", printable(decided), [(:title, printable(decided))])
+      all.add(chosen)
+      for card in cards {
+        is_kept = wording.first_difference(printable(card).char_list(), chosen.fields) is none
+        expect texts_for(all, card) == if is_kept { some([decided]) } else { none }
+      }
+    }
+  }
+}

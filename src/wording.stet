@@ -27,7 +27,7 @@ pub fn Difference.message(self) -> Text {
   }
 }
 
-data Wording {
+pub data Wording {
   words: List<List<Char>> = [],
   depths: List<Int> = [],  // There's one for each character of each word.
 }
@@ -63,6 +63,16 @@ fn word_depths(chars: [Char]) -> List<Int> {
   depths
 }
 
+pub spec fn is_wording_of(chars: [Char], found: Wording) -> Bool {
+  found.words == words_in(chars) and found.depths == bracketing(chars, 0, 0)
+}
+
+pub fn Wording.of(chars: [Char]) -> Wording {
+  claim is_wording_of(chars, result)
+
+  Wording { words: spellings(chars), depths: word_depths(chars) }
+}
+
 // The two wordings have to differ.
 fn Wording.difference_from(self, card: Wording) -> Difference {
   var chars_before = 0
@@ -79,7 +89,7 @@ fn Wording.difference_from(self, card: Wording) -> Difference {
 pub fn first_difference(card: [Char], typed: [Field]) -> Difference? {
   claim (result is none) == is_kept(card, typed)
 
-  on_card = Wording { words: spellings(card), depths: word_depths(card) }
+  on_card = Wording.of(card)
   var in_fields = Wording {}
   for field in typed {
     in_fields.words.append(spellings(field.chars))
