@@ -113,8 +113,9 @@ The card gets exactly the chosen fields, and is off the list. In JSON, its recor
       date: 2003
 
 Keep tmp/list1.txt, and name it in every later run, along with tmp/list2.txt once that's edited too.
-A decision applies to every card with exactly that text, as the list would show it, whatever its
-file or line. One that matches no card is reported on standard error, and the run goes on.
+A decision applies to every card with that text, as the list would show it, whatever its file or
+line, and to [other typings of it](#other-typings-of-a-card). One that no card is like is reported
+on standard error, and the run goes on.
 
 The decision is the `label: text` lines below `chosen`, up to the next division, `chosen`,
 `More divisions` line or blank line. You can retype them, with any punctuation, and with the labels
@@ -133,7 +134,32 @@ line, and writes nothing if:
   brackets as on the card. So `[London : Dent]` divides as `[London]` and `[Dent]`.
 - `chosen` has no fields, or no `card:` above it in its entry.
 - A label is unknown, a field is empty, or a line is of no kind that belongs in a list.
-- Two decisions for one card differ.
+- Two decisions for exactly the same text differ.
+
+A full-width mark stays part of its word, so a decision can't divide a card there. "Emma：a novel"
+can be a title, but can't become the title "Emma" and the subtitle "a novel".
+
+### Other typings of a card
+A decision also applies to every card that's like its `card:` line, listed or not. Two texts are
+alike if they're the same once spaces are ignored and each run of hyphens or dashes, of any kind,
+counts as one dash. These are alike:
+
+    Star trek: Voyager/by Paul Ruditis.--New York:Pocket Books,2003.
+    Star trek : Voyager / by Paul Ruditis. — New York : Pocket Books, 2003.
+
+Any other difference counts, such as letter case, another mark or a missing dash. Such a card gets
+the chosen fields, spaced as you have them. It's marked as decided, and is off the list.
+
+- A decision for a card's exact text comes first.
+- Decisions for texts that are only alike may differ, and aren't refused.
+- If a card has none of its own and is like several, they have to agree: the same labels in the same
+  order, with alike texts. It then takes the first, by the order of the `--decisions` files and then
+  by line. If any disagree, it's read as if there were no decisions.
+- **A decision never changes a card's words.** A card that has "NewYork" or "480p." doesn't take one
+  that has "New York" or "480 p.", or the other way round. It takes the first that has its own
+  words, and with none it's read as if there were no decisions. The same goes for a dash other than
+  `-`, U+2010 to U+2015 and the minus sign, such as `－` or `⸺`, which is read as part of a word.
+- A decision isn't reported if a card is like it, even one that ends up with another or with none.
 
 ## How it decides
 The labels, in their conventional order, are title, parallel title, subtitle, contributor, edition,
@@ -213,7 +239,11 @@ or a bad weight, would leave them true.
   the chosen ones. For a card with control characters, the words and guesses are instead checked on
   every run, and its labels and punctuation are only tested.
 - A second decision for a card is refused exactly if it differs from the first. Adding a decision
-  changes no earlier one, and decides no other text.
+  changes no earlier one.
+- A card with a decision of its own takes that one. Any other takes one exactly if all those that
+  it's like agree, and one of them has its words and guesses. It takes the first such, in the order
+  that they were added. So no card takes a decision that it isn't like.
+- Alike texts differ in nothing but spaces and dashes.
 - A card for which a decision is found adds one record to the output, made from that decision, and
   nothing to the list. Any other card's record and entry are made without the decisions.
 
@@ -243,8 +273,10 @@ refused onto a file whose cards come through a pipe, as in `cat a | cardreader >
   does, or else get the card listed.
 - That a card is listed if its date runs on, or if it's two cards with no blank line between them.
 - That a card is listed if a whole dash starts the field after a colon or a semicolon.
-- Reading a decisions file, finding each card's decision, and what refusals and warnings say.
+- Reading the decisions files, in order, and spelling out a card's control characters to match it.
   Divisions of generated cards are chosen in their lists, to see that they become the records.
+- Which decisions are reported as matching no card, and what refusals and warnings say. Generated
+  typings and decisions go through the command, and are compared with a plain model.
 - Splitting a file into cards, against a plain model, and that every card reaches the output.
 - What's printed. Generated cards go through the command, and its records, list and JSON are read
   back, to see that every word, guess, doubt, division and star is there.
