@@ -118,8 +118,10 @@ line, and to [other typings of it](#other-typings-of-a-card). One that no card i
 on standard error, and the run goes on.
 
 The decision is the `label: text` lines below `chosen`, up to the next division, `chosen`,
-`More divisions` line or blank line. You can retype them, with any punctuation, and with the labels
-in any order. Indentation, stars and extra spaces don't matter. A card needn't have been listed:
+`More divisions` line or blank line. You can retype them, with the labels in any order, and add or
+drop dashes and `: / ; = , .` between the words. Other marks, such as parentheses, quotes and `?`,
+count as part of a word and have to stay. Indentation, stars and extra spaces don't matter. A card
+needn't have been listed:
 
     card: Client/Server Computing.--New York:Wiley,1995.
     chosen
@@ -209,25 +211,28 @@ been tried, so expect those to do worse.
 ## What's proved, and what's tested
 The proofs start from a card's text, once its lines are joined, and cover every card on which the
 program doesn't panic or run out of memory. They say nothing about whether a reading is correct.
+They stop at the fields and the doubts: that the printed records and list show those is only tested.
+
+A word is a run of anything but spaces, ordinary dashes, square brackets and `: / ; = , .` So
+parentheses, quotes, `?` and `&` count as part of a word.
 
 **Proved,** of every division that's kept for an undecided card, including its record:
-- Each word is in exactly one field or remainder, whole and in order. A word is a run of anything
-  but spaces, dashes, square brackets and `: / ; = , .`
+- Each word is in exactly one field or remainder, whole and in order.
 - Each word is inside as many pairs of square brackets in its field as it was on the card, even if
-  the card has stray brackets too. If it has none, each field closes as many as it opens.
+  the card has stray brackets too. If it has no strays, each field closes as many as it opens.
 - If the card has any words, the first field is the title. The rest are in the conventional order,
   with at most one edition, date, physical description and series. Some can take turns: titles of
   any kind with contributors, places with publishers, and notes with ISBNs. A subtitle only follows
   a title, a parallel title or another subtitle.
-- Its score is the sum of the points for its own cuts and labels, and for its last field.
-- It differs from each of the others, in a label or in a field's text.
+- The division's score is the sum of the points for its own cuts and labels, and for its last field.
+- No two divisions of a card have the same labels and texts.
 
 **Proved,** against every allowed way to divide the card at the marks that were found:
 - None scores more than the record.
 - If two share the best score, the card has the doubt `tie`, and its first two divisions both have
   that score.
 - Each one within 2 points of the best is kept, unless `--divisions` is used up by others that are
-  as good. In that case the reading notes that there are more.
+  as good. In that case the card is marked as having more.
 
 Those take the marks, the points and which cuts are allowed as given. A separator that isn't found,
 or a bad weight, would leave them true.
@@ -235,23 +240,24 @@ or a bad weight, would leave them true.
 **Proved,** of decisions, once they've been read from their files:
 - A decision passes its check exactly if it has fields, and they have the words of its `card:` line,
   whole and in order, each inside as many pairs of square brackets.
-- A decided card's fields have that card's own words and guesses in the same way, and are exactly
-  the chosen ones. For a card with control characters, the words and guesses are instead checked on
-  every run, and its labels and punctuation are only tested.
-- A second decision for a card is refused exactly if it differs from the first. Adding a decision
-  changes no earlier one.
-- A card with a decision of its own takes that one. Any other takes one exactly if all those that
-  it's like agree, and one of them has its words and guesses. It takes the first such, in the order
-  that they were added. So no card takes a decision that it isn't like.
-- Alike texts differ in nothing but spaces and dashes.
-- A card for which a decision is found adds one record to the output, made from that decision, and
-  nothing to the list. Any other card's record and entry are made without the decisions.
+- A second decision for exactly the same text is refused if it differs from the first, and only then.
+- A card with a decision for its exact text takes that one, and no later decision changes that.
+- Any other card takes a decision exactly if all those that it's like agree, and one of them has its
+  words and guesses. It takes the first of those. So a later decision that disagrees leaves such a
+  card undecided again.
+- No card takes a decision that it isn't like, and alike texts differ only in spaces and dashes.
+- A decided card gets exactly the chosen fields, and they have its own words and guesses. If it has
+  control characters, its words and guesses are instead checked on every run, and its labels and
+  punctuation are only tested.
+- A decided card gets one record, and is never on the list. Any other card's record and entry are
+  made without the decisions.
 
-**Also proved:**
-- An undecided card with a second division, or with a remainder in its record, has a doubt.
-- It has the doubt `wide_mark` exactly if it has one of those six full-width characters.
-- Adding it to the output adds one record, and one entry to the list exactly if it has a doubt.
-  What any record or entry says is only tested.
+**Proved,** of an undecided card:
+- It has a doubt if it has a second division, or a remainder in its record.
+- It has the doubt `wide_mark` exactly if it has one of `：` `／` `；` `＝` `［` `］`.
+- It gets one record, and one entry in the list exactly if it has a doubt.
+
+**Proved,** of your files:
 - The list is saved only once the system has said that its file is none of the inputs, including the
   decisions files, and isn't where the records go. (That it's the file that `--review` names is
   checked at run time, by the limits in package.stet.)
@@ -261,8 +267,9 @@ or a bad weight, would leave them true.
 - If standard output is found to be a file, records are printed only once the system has said that
   it's none of the inputs, including the decisions files.
 
-The last three don't cover a file that's changed or swapped after it's checked. Nor is printing
-refused onto a file whose cards come through a pipe, as in `cat a | cardreader >> a`.
+Those don't cover a file that's changed or swapped after it's checked, or one that standard error
+goes to. Nor can the program see through a pipe. So `cat a | cardreader >> a` adds records to the
+cards, and `cardreader a --review b | cat > b` can lose the records.
 
 **Only tested:**
 - Finding the marks, the clues, the weights and the other doubts, by examples and by the counts
