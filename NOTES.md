@@ -1,7 +1,7 @@
 # Notes
 
 ## Open questions about the spec
-- **May a decision join or part the words of a card that's like it?** Today it can't. With spaces ignored, "480p." is like "480 p.", and "The rapist" is like "Therapist". The ticket gives such a card the fields as the reviewer spaced them, but that would change its words, against rules 1 and 10. So those rules win, and the card needs a decision with its own words. Without one, it's read as if there were no decisions, and nothing points that out. The same goes for a rare dash that has always been read as part of a word, such as `－` or `⸺`.
+None.
 
 ## Rules that must always hold
 1. Every word of my card is in exactly one field or in the remainder, whole and in the order that I typed it.
