@@ -486,6 +486,17 @@ test "nor if the decision is unfinished, or the list has other faults" with scen
   })
 }
 
+test "nor if `chosen` was mistyped" with scenarios {
+  slip = each("* chosen", "chosen 2", "division 2, score 15 chosen", "choosen")
+  edited = review_list.replace("division 2, score 15", slip)
+  with_tool(() => {
+    write_file("list", edited)
+    output = run_command("a b --review list")
+    expect output.exit_code == 2 and output.stdout == "" and output.stderr.contains("list:12")
+    expect read_file("list") == edited
+  })
+}
+
 test "nor if the reviewer saves it while the cards are being read" with scenarios {
   with_tool(() => {
     write_file("list", review_list)
