@@ -379,8 +379,10 @@ test "--review replaces no drawn card or record, and any list of them" (
 
 test "a list can be replaced whatever text its cards have" (text: Text) with scenarios {
   with_tool(() => {
-    expect run_command("--json --review earlier", input: "Dune: Messiah {text}").exit_code == 0
-    expect_replaced(read_file_bytes("earlier") else panic("it was just saved"))
+    for options in ["--review earlier", "--json --review earlier"] {
+      expect run_command(options, input: "Dune: Messiah {text}").exit_code == 0
+      expect_replaced(read_file_bytes("earlier") else panic("it was just saved"))
+    }
   })
 }
 
@@ -497,6 +499,56 @@ test "nor if `chosen` was mistyped" with scenarios {
   })
 }
 
+type Typed = chosen | field | other(Text) | latin1
+
+fn Typed.bytes(self) -> List<u8> {
+  match self {
+    :chosen => concat(["chosen"])
+    :field => concat(["title: Victor"])
+    :other(text) => concat([text])
+    :latin1 => concat([[u8(0xeb)]])
+  }
+}
+
+type LineEdit = prefix(Typed) | suffix(Typed) | overtype(Typed) | add_line(Typed)
+
+// The list with these edits, each on some line below its heading.
+fn edited_list_with(edits: [(u8, LineEdit)]) -> List<u8> {
+  var lines = review_list.lines().map(line => concat([line]))
+  for (pick, change) in edits {
+    at = 1 + Int(pick) % (lines.size - 1)
+    match change {
+      :prefix(typed) => lines[at] = typed.bytes() + lines[at]
+      :suffix(typed) => lines[at] = lines[at] + typed.bytes()
+      :overtype(typed) => lines[at] = typed.bytes()
+      :add_line(typed) => lines.insert(at, typed.bytes())
+    }
+  }
+
+  lines.join("\n")
+}
+
+// With no cards, --decisions is silent only if it accepts the file and finds no decision in it.
+test "however a list was edited, it's replaced only if --decisions finds nothing in it" (
+  edits: List<(u8, LineEdit)>,
+) with scenarios {
+  edited = edited_list_with(edits)
+  with_tool(() => {
+    write_file("list", edited)
+    if run_command("--decisions list", input: "").stderr == "" {
+      expect_replaced(edited)
+      return
+    }
+
+    for options in ["", "--json"] {
+      output = run_command("a b --review list {options}")
+      expect output.exit_code == 2 and output.stdout == ""
+      expect output.stderr.starts_with("cardreader: --review won't replace list, ")
+      expect read_file_bytes("list") == edited
+    }
+  })
+}
+
 test "nor if the reviewer saves it while the cards are being read" with scenarios {
   with_tool(() => {
     write_file("list", review_list)
@@ -510,9 +562,13 @@ test "nor if the reviewer saves it while the cards are being read" with scenario
   })
 }
 
-test "a card that says `chosen` is no decision" with scenarios {
+test "a card or a file's name that looks like an edit is none" with scenarios {
+  card =
+    each("chosen", "* chosen", "chosen 2", "The chosen: Voyager", "card: a", "\u{feff}\u{feff}")
+  name = each("c", "chosen", "card:", "title:", "*")
   with_tool(() => {
-    expect run_command("--review earlier", input: "chosen").exit_code == 0
+    write_file("{name}", card)
+    expect run_command("{name} --review earlier").exit_code == 0
     expect_replaced(read_file_bytes("earlier") else panic("it was just saved"))
   })
 }
