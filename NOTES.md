@@ -15,6 +15,7 @@ None.
 9. A decision is never lost or overruled: a card with exactly its text gets exactly those fields, and its file is never replaced.
 10. No decision can lose, add, change or reorder a word, or move one into or out of brackets.
 11. A decision changes no record or entry in the list, except for its own card and cards like it.
+12. `--review` never replaces a text list that has a decision, or that `--decisions` would refuse.
 
 ## Other rules
 - Areas that the spec doesn't name follow ISBD. An author's heading above the description isn't recognized, and is read as part of the title.
@@ -37,7 +38,7 @@ None.
 - A card with no words at all is one remainder.
 - If `--review` names the file that standard output goes to, the list is printed after the records. Standard error gets no such exception, so `--review /dev/stderr 2>> log` is refused if the log has other text in it.
 - A run whose standard output or `--review` is one of its inputs, which include the decisions files, is refused. With `>`, the shell has already emptied that file.
-- Only its first line says whether a file is an earlier list, so whatever was added below that is replaced with it, unless a line says `chosen`. A misspelled `choosen` doesn't protect it. The first line may have a byte order mark or end in CR LF. A file of only blank lines isn't empty.
+- Only its first line says whether a file is an earlier list. Edits that `--decisions` accepts and that decide nothing, such as fields retyped with no `chosen`, are replaced with it. So is whatever was added to a JSON list, unless a line says `chosen`. The first line may have a byte order mark or end in CR LF. A file of only blank lines isn't empty.
 - A file that isn't UTF-8 is refused with its line, and nothing is written for any file.
 - In text output, a control character is spelled out, as in `<U+001B>`. JSON has it exactly.
 - In a decisions file, blank lines part the entries, and `chosen` goes with the nearest `card:` above it. A decision needs a blank line before the next entry, or that entry's first line is refused. Lists that were joined end to end need none.

@@ -69,8 +69,9 @@ cards take five to seven seconds.
 
 `--review` replaces a regular file only if it's empty or an earlier list, in either form. That's a
 file whose first line is `Doubtful cards: N of M`, or is a JSON object whose `type` is `review`. Any
-other is refused and left as it was. So is a list that has a `chosen` line, and so is an input,
-whatever it holds. A decisions file is an input, so standard output can't go to it either.
+other is refused and left as it was. So is a list that has a `chosen` line, and a text list that
+`--decisions` would refuse, as for a slip like `* chosen`. So is an input, whatever it holds. A
+decisions file is an input, so standard output can't go to it either.
 
 ## Deciding the doubtful cards
 **Run** it, and save the list in its text form:
@@ -262,8 +263,8 @@ or a bad weight, would leave them true.
   decisions files, and isn't where the records go. (That it's the file that `--review` names is
   checked at run time, by the limits in package.stet.)
 - The list is saved only if its file passed the latest checks of what it holds: that it's a list,
-  and that it has no `chosen` line. The checks themselves, and that they're made again once the
-  cards have been read, are only tested.
+  that it has no `chosen` line, and, for a text list, that `--decisions` would accept it. The checks
+  themselves, and that they're made again once the cards have been read, are only tested.
 - If standard output is found to be a file, records are printed only once the system has said that
   it's none of the inputs, including the decisions files.
 

@@ -14,6 +14,12 @@ pub fn has_chosen_line(contents: [u8]) -> Bool {
   lines.any(line => is_chosen(line))
 }
 
+// Whether this is a list in its text form, even if a later line isn't UTF-8.
+pub fn starts_with_heading(contents: [u8]) -> Bool {
+  first = paragraphs.lines(contents.cut('\n').0) catch _ { return false }
+  report.is_review_heading(first[0])
+}
+
 fn is_division_heading(line: Str) -> Bool {
   rest = line.strip_prefix("division ") else return false
   (number, some(score)) = rest.cut_text(", score ") else return false

@@ -50,18 +50,21 @@ fn add_input(edit cards: Batch, name: Str, path: Path?) {
   cards.add_file(name, contents) catch NotUtf8(e) { fail not_utf8(name, e.line) }
 }
 
+fn add_decisions(edit decided: Decisions, name: Str, contents: [u8]) {
+  {
+    for decision in edited_list.decisions_in(name, contents) { decided.add(decision) }
+  } catch e {
+    fail match e {
+      NotUtf8(bad) => not_utf8(name, bad.line)
+      Refusal(bad) => Failure { exit_code: bad_input, message: "{bad.source}: {bad.reason}" }
+    }
+  }
+}
+
 fn read_decisions(files: [cli.File]) -> Decisions {
   var decided = Decisions()
   for file in files {
-    contents = read_input(file.path())
-    {
-      for decision in edited_list.decisions_in(file.text(), contents) { decided.add(decision) }
-    } catch e {
-      fail match e {
-        NotUtf8(bad) => not_utf8(file.text(), bad.line)
-        Refusal(bad) => Failure { exit_code: bad_input, message: "{bad.source}: {bad.reason}" }
-      }
-    }
+    add_decisions(edit decided, file.text(), read_input(file.path()))
   }
 
   decided
@@ -109,19 +112,30 @@ fn can_take_list(path: Path) -> Bool {
   file.fill(1) == 0 or (file.read_line() is some(line) and batch.starts_review_list(line))
 }
 
-fn holds_decisions(path: Path) -> Bool {
-  io.stat(path)?.kind == :file and edited_list.has_chosen_line(io.read(path))
+// Says what shows that a reviewer has worked on this list, or returns none if nothing does.
+fn sign_of_work(path: Path) -> Text? {
+  if io.stat(path)?.kind != :file { return none }
+
+  contents = io.read(path)
+  if edited_list.has_chosen_line(contents) { return "has a reviewer's decisions in it" }
+  if not edited_list.starts_with_heading(contents) { return none }
+
+  // A line that makes no sense may have been meant as a decision.
+  var decided = Decisions()
+  add_decisions(edit decided, "{path}", contents) catch mistake {
+    return "has an edit that --decisions would refuse: {mistake.message}"
+  }
+
+  none
 }
 
 inline fn check_replaceable(review: Path?) {
   path = review else return
   reason = {
-    if not can_take_list(path) {
-      "isn't an earlier list of doubtful cards"
-    } else if holds_decisions(path) {
-      "has a reviewer's decisions in it"
+    if can_take_list(path) {
+      sign_of_work(path) else return
     } else {
-      return
+      "isn't an earlier list of doubtful cards"
     }
   } catch e {
     fail Failure { exit_code: bad_input, message: "{e}" }
@@ -167,9 +181,9 @@ fn run(options: Options) {
     out is some(path) and last can_take_list(path) returned true
   }
 
-  // Nor over a list that, when it was last looked at, had a decision in it.
+  // Nor over a list that, when it was last looked at, had a decision or a mistaken edit in it.
   claim before io.save_or_print(out, _) {
-    out is some(path) and last holds_decisions(path) returned false
+    out is some(path) and last sign_of_work(path) returned none
   }
 
   // And the records are never printed into a file that the libraries sent.

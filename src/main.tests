@@ -390,7 +390,7 @@ test "--review replaces an empty file, or one whose first line is a list's" with
   contents = each(
     "",
     "Doubtful cards: 0 of 0",
-    "Doubtful cards: 12 of 345\r\n\r\nChecked by Ann\r\n",
+    "Doubtful cards: 12 of 345\r\n\r\nnote: Checked by Ann\r\n",
     "\u{feff}Doubtful cards: 1 of 2\n",
     "Doubtful cards: 1 of 99999999999999999999999\n",
     `{"type":"review"}`,
@@ -495,6 +495,20 @@ test "nor if `chosen` was mistyped" with scenarios {
     write_file("list", edited)
     output = run_command("a b --review list")
     expect output.exit_code == 2 and output.stdout == "" and output.stderr.contains("list:12")
+    expect read_file("list") == edited
+  })
+}
+
+test "nor a text list with a remark in it, and the refusal gives the line" with scenarios {
+  edited = "{each("", "\u{feff}")}Doubtful cards: 12 of 345\r\n\r\nChecked by Ann\r\n"
+  with_tool(() => {
+    write_file("list", edited)
+    expect run_command("a b --review list") == CommandResult {
+      exit_code: 2,
+      stderr: "cardreader: --review won't replace list, which has an edit that --decisions would"
+        + " refuse: list:3: this line doesn't belong in a list of doubtful cards\n",
+    }
+
     expect read_file("list") == edited
   })
 }
