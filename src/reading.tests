@@ -517,3 +517,30 @@ test "full-width punctuation is part of the words, and the card is listed" {
   expect doubts(card).map(doubt => "{doubt.name}: {doubt.message}")
     == ["wide_mark: the card has full-width punctuation, which isn't read as marks"]
 }
+
+// The card's divisions and its doubts. For a clear card, that's just its record.
+fn outcome(card: Str) -> Text {
+  (divisions(card) + doubts(card).map(doubt => "doubt: {doubt.name}")).join("\n")
+}
+
+test "the start of a date isn't put in the publisher" {
+  date = each(
+    "cop. 1984",
+    "impr. 1984",
+    "D.L. 1975",
+    "[pref. 1906]",
+    "Sept. 5, 1906",
+    "5 Sept. 1906",
+    "12 May 1950",
+    "September, 1906",
+    "1096 [i.e. 1906]",
+  )
+
+  expect outcome("Emma / Jane Austen. -- London : Dent, {date}.")
+    == "title: Emma | contributor: Jane Austen | place: London | publisher: Dent | date: {date}"
+}
+
+expect outcome("L'amant/Marguerite Duras.--Paris:Minuit,impr.1984.")
+  .ends_with("publisher: Minuit | date: impr.1984")
+
+expect doubts("L'amant. -- Paris : Minuit, dép. lég. 1984.") == [:odd_date]
