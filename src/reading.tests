@@ -544,3 +544,83 @@ expect outcome("L'amant/Marguerite Duras.--Paris:Minuit,impr.1984.")
   .ends_with("publisher: Minuit | date: impr.1984")
 
 expect doubts("L'amant. -- Paris : Minuit, dép. lég. 1984.") == [:odd_date]
+
+// Each has a # for its year.
+const date_forms: List<Text> = [
+  "#",
+  "cop. #",
+  "Impr. #",
+  "[pref. #]",
+  "D.L. #",
+  "D. L. #",
+  "Sept. 5, #",
+  "Sept. 5th, #",
+  "Sept. 5-6, #",
+  "Sept., #",
+  "5 Sept. #",
+  "[31 December, #]",
+  "12 May #",
+  "May 12 #",
+  "printed March 3, #",
+  "1096 [i.e. #]",
+  "c1096 [i.e., #]",
+  "1901, cop. #",
+  "1901, D.L. #",
+]
+
+test "every form of date is whole, after any publisher, and with or without its spaces" {
+  publisher = each("Dent", "Little, Brown", "Smith & Co.", "[s.n.]", "Smith, D.L.", "Studio 5")
+  (after, fields_after) = each(("", ""), (". -- 300 p.", " | physical: 300 p."))
+  var misread = List<Text>()
+  for form in date_forms {
+    for year in ["1906", "c1984", "MDCCLX"] {
+      spaced = form.replace("#", year)
+      tight = spaced.replace(". ", ".").replace(", ", ",").replace(" [", "[")
+      for (comma, date) in [(", ", spaced), (",", tight)] {
+        card = "Emma. -- London : {publisher}{comma}{date}{after}"
+        expected = "place: London | publisher: {publisher} | date: {date}{fields_after}"
+        if outcome(card) != "title: Emma | {expected}" { misread.push(card) }
+      }
+    }
+  }
+
+  expect misread == []
+}
+
+table DateWord | text: Str {
+  unknown      | "dép"
+  abbreviation | "rev"
+  initial      | "L"
+  copyright    | "cop"
+  month        | "Sept"
+  day          | "5"
+  guess        | "[lég]"
+}
+
+table DateJoint | text: Str {
+  space         | " "
+  period        | ". "
+  tight_period  | "."
+  dash          | " -- "
+  hyphen        | "-"
+}
+
+test "whatever words lead from the publisher's comma to a year, they're the date's or it's listed" (
+  lead: List<(DateWord, DateJoint)>,
+) {
+  date = lead.map(((word, joint)) => word.text + joint.text).join("") + "1984"
+  expect is_right_or_listed("L'amant. -- Paris : Minuit, {date}.", :date, date)
+}
+
+test "a publisher with a comma is listed exactly if no comma parts it from the date" {
+  publisher = each("Little, Brown", "Smith, Elder & Co", "[Little, Brown]", "Dent")
+  joint = each(", ", ",", ". ", ".", ". -- ", " -- ")
+  expect doubts("Emma. -- Boston : {publisher}{joint}1906.").has(:odd_date)
+    == (publisher.has(',') and not joint.has(','))
+}
+
+test "the words that can start a date are ordinary words anywhere else" {
+  word = each("cop", "impr", "pref")
+  expect outcome("The good {word}. -- London : Dent, 1906.").starts_with("title: The good {word} |")
+  expect doubts("Emma. -- London : Dent, 1906, {each("{word}. 2", "300 l.")}").has(:odd_date)
+}
