@@ -31,6 +31,7 @@ None.
 - Marks inside parentheses or double quotation marks, including „…“, «…» and »…«, count strongly as part of the words.
 - Contributors are divided at semicolons only, so "A, B and C" is one field. A semicolon there nearly always divides, however it's spaced. Physical details and a series are each one field, with their own marks.
 - A date that runs on into other words, as in "1908. Lacks a map" or "1908, 300 p.", stays one field, and the card is doubtful.
+- A month between the publisher's comma and the year is always the date's, even in "John Smith, Jun., 1850". Initials with a comma after them stay in the publisher, as in "Smith, D.L., 1975". Of several publishers, only a comma in the one just before the date gives `odd_date`.
 - An unfinished year keeps its dashes, as in "19--" and "1987-". If they can't be told from the dash of the next area, as in "1987- 3 v.", the card is doubtful. "1987--3 v." is simply 1987.
 - Divisions agree on a field, and it gets no star, only if they all have it at the same place on the card.
 - After the physical details, a series or a note, unrecognized text that follows a dash is a note. Before them, it's a remainder. But a dash with no period, and without a space on each side, may stay in its field. The card is then doubtful, unless that field is a title or a note and the dash doesn't touch a colon or a semicolon before it.

@@ -177,6 +177,11 @@ A period that ends an area or the card stays after a month's abbreviation only i
 that abbreviation is a number or another month. So "12 Oct." and "Jan.-Dec." keep it, and "El viejo
 y el mar" and "Li Jun" don't. Inside a field, as in "Sept. 1950", it always stays.
 
+A date takes in what leads to its year, as in "cop. 1984", "impr. 1984", "D.L. 1975", "[pref. 1906]",
+"Sept. 5, 1906", "5 Sept. 1906", "September, 1906" and "1096 [i.e. 1906]". No list of such words is
+complete. So if the publisher has a comma in it, and no comma parts it from the date, the card has
+the doubt `odd_date`, as for "Minuit, dép. lég. 1984".
+
 An undecided card is doubtful for any of these reasons, given here by their names in JSON:
 
 | Doubt | Meaning |

@@ -1,5 +1,5 @@
 // Looks at the words after a mark for signs of which field would start there.
-import ./cards { Card, Kind }
+import ./cards { Card, Kind, Mark }
 import ./vocabulary
 import ./words { Word, is_dash }
 
@@ -24,16 +24,20 @@ pub type Clue =
 // in proportion to its length.
 const lookahead = 8
 
-// The first words after a mark, up to the next mark that isn't of one of the kinds in `across`.
-fn phrase(card: Card, mark: Size, across: [Kind]) -> [Word] {
+// The first words after a mark, up to the next mark that isn't inside the phrase.
+fn phrase_where(card: Card, mark: Size, is_inside: fn(Mark) -> Bool) -> [Word] {
   start = card.marks[mark].next_word
   end = min(start + lookahead, card.words.size)
   for later in card.marks[mark + 1..] {
     if later.next_word >= end { break }
-    if not across.has(later.kind) { return card.words[start..later.next_word] }
+    if not is_inside(later) { return card.words[start..later.next_word] }
   }
 
   card.words[start..end]
+}
+
+fn phrase(card: Card, mark: Size, across: [Kind]) -> [Word] {
+  phrase_where(card, mark, later => across.has(later.kind))
 }
 
 fn starts_with_entry(phrase: [Word], entries: Set<Text>) -> Bool {
@@ -83,17 +87,60 @@ fn number_in_date(word: Word) -> Int? {
 }
 
 // Accepts 1987, c1987, 198-, 19-- and MDCCLX.
-pub fn is_year(card: Card, word: Word) -> Bool {
+pub fn is_year(chars: [Char], word: Word) -> Bool {
   if is_roman_year(word) { return true }
   number = number_in_date(word) else return false
-  is_unfinished = card.chars.get(word.end) is some(next) and is_dash(next)
+  is_unfinished = chars.get(word.end) is some(next) and is_dash(next)
   1400 <= number < 2200 or (is_unfinished and (14 <= number < 22 or 140 <= number < 220))
 }
 
-fn is_date(card: Card, phrase: [Word]) -> Bool {
+const digits = ascii_set("0123456789")
+
+// What follows the digits of a number, as in "5th" and "300p".
+fn number_suffix(word: Word) -> Str? {
+  if word.shape is :number { word.key.trim_start_chars(digits) } else { none }
+}
+
+fn is_day(word: Word) -> Bool {
+  suffix = number_suffix(word) else return false
+  suffix is "" | "st" | "nd" | "rd" | "th" and word.key.size - suffix.size <= 2
+}
+
+// Whether these words can be all of a date that comes before its year, like "Sept. 5" or "cop."
+fn can_lead_to_year(lead: [Word]) -> Bool {
+  rest = match lead {
+    [.., d, l] if d.key == "d" and l.key == "l" => lead[..lead.size - 2]
+    [.., misprint, i, e]
+      if number_in_date(misprint) is not none and i.key == "i" and e.key == "e" =>
+        lead[..lead.size - 3]
+    else => lead
+  }
+
+  has_month = rest.any(word => word.is_in(words.months))
+  rest.all(word => {
+    word.key.is_empty()
+      or word.is_in(vocabulary.before_year)
+      or word.is_in(vocabulary.year_prefixes)
+      or (has_month and is_day(word))
+  })
+}
+
+// Whether a date can have this mark before its year, as in "cop. 1984" and "Sept. 5-6, 1906".
+pub fn can_be_before_year(card: Card, mark: Mark) -> Bool {
+  previous = card.words[mark.next_word - 1]
+  match mark.kind {
+    :abbreviation => true
+    :period => previous.is_in(vocabulary.year_prefixes)
+    :hyphen => is_day(previous)
+    :comma => is_day(previous) or previous.is_in(words.months) or previous.key == "e"
+    else => false
+  }
+}
+
+fn is_date(card: Card, mark: Size) -> Bool {
+  phrase = phrase_where(card, mark, later => can_be_before_year(card, later))
   if starts_with_entry(phrase, vocabulary.no_date) { return true }
-  at = phrase.find_where(word => not (word.key.is_empty() or word.is_in(vocabulary.before_year)))
-    else return false
+  at = phrase.find_where(word => is_year(card.chars, word)) else return false
 
   // "1540 Broadway" is an address, and "1540 p." is a long book.
   if phrase.get(at + 1) is some(next)
@@ -101,7 +148,7 @@ fn is_date(card: Card, phrase: [Word]) -> Bool {
     return false
   }
 
-  is_year(card, phrase[at])
+  can_lead_to_year(phrase[..at])
 }
 
 fn can_be_in_date(word: Word) -> Bool {
@@ -112,11 +159,20 @@ fn can_be_in_date(word: Word) -> Bool {
     or word.is_in(vocabulary.in_date)
 }
 
-// Whether these words are a date and nothing else, and don't stop short of a year, as "[ca.]" does.
-pub fn is_whole_date(date: [Word]) -> Bool {
+// Whether this is a date and nothing else, and doesn't stop short of a year, as "[ca.]" does.
+pub fn is_whole_date(chars: [Char]) -> Bool {
+  date = words.find(chars)
+  var from = 0
+  for at, word in date {
+    if not is_year(chars, word) { continue }
+    lead = date[from..at]
+    if not (lead.all(can_be_in_date) or can_lead_to_year(lead)) { return false }
+    from = at + 1
+  }
+
   stops_short =
     date.last() is some(last) and (last.is_in(vocabulary.before_year) or last.key == "e")
-  date.all(can_be_in_date) and not stops_short
+  date[from..].all(can_be_in_date) and not stops_short
 }
 
 fn is_extent(phrase: [Word]) -> Bool {
@@ -129,11 +185,9 @@ fn is_extent(phrase: [Word]) -> Bool {
   false
 }
 
-const digits = ascii_set("0123456789")
-
 // Accepts the "300p" of a typist who dropped the space.
 fn is_number_with_unit(word: Word) -> Bool {
-  word.shape is :number and vocabulary.units.has(word.key.trim_start_chars(digits))
+  number_suffix(word) is some(unit) and vocabulary.units.has(unit)
 }
 
 // Returns the clues in the words after the card's mark with this index.
@@ -164,7 +218,7 @@ pub fn after(card: Card, mark: Size) -> List<Clue> {
     clues.push(:place)
   }
 
-  if is_date(card, short) { clues.push(:year) }
+  if is_date(card, mark) { clues.push(:year) }
   if is_extent(phrase(card, mark, [:comma])) { clues.push(:extent) }
   if card.chars[first.start] == '(' { clues.push(:parenthesis) }
   if starts_with_entry(short, vocabulary.note_openers) { clues.push(:note) }

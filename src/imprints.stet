@@ -21,8 +21,8 @@ pub fn count(card: Card, junctions: [Junction]) -> Int {
 
     // The clue leaves out a year that runs on into a capital, as it does into the next card's
     // title.
-    is_before_date =
-      mark.kind is :comma and (ahead.has(:year) or clues.is_year(card, card.words[mark.next_word]))
+    is_before_date = mark.kind is :comma
+      and (ahead.has(:year) or clues.is_year(card.chars, card.words[mark.next_word]))
 
     if ahead.has(:note) {
       stretch = :wording

@@ -9,7 +9,6 @@ import ./order { Slot }
 import ./scoring { Choice, Junction }
 import ./search
 import ./totals { score_of }
-import ./words
 
 pub data Division { score: Int, fields: List<Field> }
 
@@ -68,11 +67,17 @@ fn cuts_before_a_dash(card: Card, choices: [Choice]) -> Bool {
 
 fn has_odd_date(card: Card, choices: [Choice], found: [Field]) -> Bool {
   at = found.find_where(field => field.slot is :date) else return false
-  if not clues.is_whole_date(words.find(found[at].chars)) { return true }
+  if not clues.is_whole_date(found[at].chars) { return true }
 
   // Each field but the last ends at a cut.
   cuts = List.filled_by(choices.size, mark => mark).filter(mark => choices[mark] is :cut(_))
-  cuts.get(at) is some(mark) and card.may_shorten_year(card.marks[mark])
+  if cuts.get(at) is some(mark) and card.may_shorten_year(card.marks[mark]) { return true }
+
+  // The publisher's comma may be where the date really starts: "Minuit, dép. lég. 1984".
+  found.get(at - 1) is some(previous)
+    and previous.slot is :publisher
+    and previous.chars.has(',')
+    and card.marks[cuts[at - 1]].kind is not :comma
 }
 
 fn has_stray_bracket(card: Card) -> Bool {

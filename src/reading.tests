@@ -615,8 +615,12 @@ test "whatever words lead from the publisher's comma to a year, they're the date
 test "a publisher with a comma is listed exactly if no comma parts it from the date" {
   publisher = each("Little, Brown", "Smith, Elder & Co", "[Little, Brown]", "Dent")
   joint = each(", ", ",", ". ", ".", ". -- ", " -- ")
-  expect doubts("Emma. -- Boston : {publisher}{joint}1906.").has(:odd_date)
-    == (publisher.has(',') and not joint.has(','))
+  found = doubts("Emma. -- Boston : {publisher}{joint}1906.")
+  if joint.has('-') {
+    expect found.has(:no_date)  // A dash ends the area, so the year is no date at all.
+  } else {
+    expect found.has(:odd_date) == (publisher.has(',') and not joint.has(','))
+  }
 }
 
 test "the words that can start a date are ordinary words anywhere else" {

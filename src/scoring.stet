@@ -96,7 +96,13 @@ pub fn closing(slot: Slot) -> Int {
 }
 
 // All that scoring needs to know about one mark.
-pub type Junction { kind: Kind, costs: Costs, pub readonly clues: List<Clue>, is_in_aside: Bool }
+pub type Junction {
+  kind: Kind,
+  costs: Costs,
+  pub readonly clues: List<Clue>,
+  is_in_aside: Bool,
+  can_be_before_year: Bool,
+}
 
 fn is_short_code(word: Word) -> Bool { word.shape is :capitalized | :number and word.key.size <= 3 }
 
@@ -135,14 +141,20 @@ pub fn junctions(card: Card) -> List<Junction> {
   has_spaced_colon = card.marks.any(mark => mark.kind is :colon and mark.spacing is :both)
   List.filled_by(card.marks.size, at => {
     mark = card.marks[at]
-    costs = costs_of(card, mark, has_spaced_colon)
-    Junction { kind: mark.kind, costs, clues: clues.after(card, at), is_in_aside: mark.is_in_aside }
+    Junction {
+      kind: mark.kind,
+      costs: costs_of(card, mark, has_spaced_colon),
+      clues: clues.after(card, at),
+      is_in_aside: mark.is_in_aside,
+      can_be_before_year: clues.can_be_before_year(card, mark),
+    }
   })
 }
 
 // These are never above 0, and are below it if the mark looks like a separator.
 pub fn Junction.keep_points(self, slot: Slot) -> Int {
   if @is_in_aside or is_usual_in(slot, @kind) { return 0 }
+  if slot is :date and @can_be_before_year { return 0 }
 
   if is_odd_dash(slot, @kind) { return -Int(@costs.keep) - 2 }
 

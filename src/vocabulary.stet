@@ -49,6 +49,9 @@ pub const no_date = vocabulary("n_d s_d s_a date_of_publication")
 pub const before_year =
   vocabulary("c ca circa copyright between not before after printed").union(words.months)
 
+// These are abbreviations before a year, and can be ordinary words elsewhere: "The good cop".
+pub const year_prefixes = vocabulary("cop impr pref")
+
 // The other words that a date can have, as in "1987 [i.e. 1988]" and "n.d."
 pub const in_date = vocabulary("i e or and to printing n d s a date of publication identified")
 
