@@ -628,3 +628,28 @@ test "the words that can start a date are ordinary words anywhere else" {
   expect outcome("The good {word}. -- London : Dent, 1906.").starts_with("title: The good {word} |")
   expect doubts("Emma. -- London : Dent, 1906, {each("{word}. 2", "300 l.")}").has(:odd_date)
 }
+
+// The outcome of a card that has these areas after its publication details, without those.
+fn later_outcome(areas: Str) -> Text {
+  outcome("Emma / Jane Austen. -- London : Dent, 1950. -- {areas}").replace(
+    "title: Emma | contributor: Jane Austen | place: London | publisher: Dent | date: 1950 | ",
+    "",
+  )
+}
+
+test "physical details aren't cut in two" {
+  details = each(
+    "2 v. (1444 p.) : ill. ; 24 cm.",
+    "1 v. ([32] p.)",
+    "300 p. : ill. (1 col.) ; 24 cm.",
+    "300 p. including index ; 24 cm.",
+  )
+
+  expect later_outcome(details) == "physical: {details}"
+}
+
+test "a series can still follow them without a dash" {
+  details = each("300 p.", "2 v. (1444 p.) ; 24 cm.")
+  series = "(Everyman's library ; no. 525)"
+  expect later_outcome("{details} {series}") == "physical: {details} | series: {series}"
+}
