@@ -653,3 +653,77 @@ test "a series can still follow them without a dash" {
   series = "(Everyman's library ; no. 525)"
   expect later_outcome("{details} {series}") == "physical: {details} | series: {series}"
 }
+
+// Each but the first two looks like the start of some other field.
+table Detail  | text: Str {
+  illustrated | " : ill."
+  maps        | ", maps."
+  pages       | " (1444 p.)"
+  colored     | " (1 col.)"
+  series      | " (Some folded)"
+  tight       | "(2 fold.)"
+  note        | " including index"
+  sentence    | ". Includes plates"
+  ranged      | " (p. 3--9)"
+}
+
+table Measure | text: Str {
+  usual       | " ; 24 cm."
+  tight       | ";24 cm."
+  joined      | " ; 24cm"
+  oblong      | " ; 24 x 30 cm."
+  ranged      | " ; 24-28 cm."
+  decimal     | " ; 22.5 cm."
+  small       | " ; 75 mm."
+  inches      | " ; 9 in."
+  after_comma | ", 24 cm."
+}
+
+test "whatever is between the extent and the size, they're one field, and it ends there" (
+  between: List<Detail>,
+  size: Measure,
+) {
+  details = "2 v." + between.map(detail => detail.text).join("") + size.text
+  expect later_outcome(details) == "physical: {details}"
+
+  ended = if details.ends_with(".") { details } else { "{details}." }
+  expect later_outcome("{ended} (Classics ; 5)") == "physical: {details} | series: (Classics ; 5)"
+  expect later_outcome("{ended} Includes map ; 30 cm.")
+    == "physical: {details} | note: Includes map ; 30 cm."
+}
+
+test "older details have no mark before the size, and an atlas can have a size of its own" {
+  details =
+    each("300 p. illus. (12 col.) 24 cm.", "3 v. ; 24 cm. + 1 atlas : ill. (1 col.) ; 30 cm.")
+  expect later_outcome(details) == "physical: {details}"
+}
+
+test "a size after a dash, or in the series, joins nothing" {
+  expect later_outcome("300 p. (Classics){each(". -- ", " -- ", ".--")}Includes map ; 30 cm.")
+    == "physical: 300 p. | series: (Classics) | note: Includes map ; 30 cm."
+  expect later_outcome("300 p. (Maps ; 30 cm.)") == "physical: 300 p. | series: (Maps ; 30 cm.)"
+  expect later_outcome("300 p. Includes maps ; 2 in color")
+    == "physical: 300 p. | note: Includes maps ; 2 in color"
+}
+
+test "wherever a count of pages stands in parentheses, no division has it as a series" {
+  count = each(
+    "(1444 p.)",
+    "(1444p.)",
+    "([32] p.)",
+    "(XII, 300 pages)",
+    "(xii, [4], 300 p. : ill.)",
+    "(ca. 300 p.)",
+    "(300-450 p.)",
+    "(p. 301-600)",
+    "(8 leaves of plates)",
+  )
+
+  before = each("", "2 v. ", "2 v.", "2 v. -- ", "2 v. ; 24 cm. ", "2 volumes. ")
+  expect not later_outcome("{before}{count}").contains("series")
+}
+
+test "a series can start with a number, or with a word for pages" {
+  series = each("(100 great books ; 3)", "(Pages from history)", "(Vivid pages ; 2)", "(33 1/3)")
+  expect later_outcome("300 p. -- {series}") == "physical: 300 p. | series: {series}"
+}
