@@ -30,6 +30,7 @@ None.
 - A bracket with no partner stays where it was typed, and marks no words as guessed. A guess inside another guess is never divided.
 - Marks inside parentheses or double quotation marks, including „…“, «…» and »…«, count strongly as part of the words.
 - Contributors are divided at semicolons only, so "A, B and C" is one field. A semicolon there nearly always divides, however it's spaced. Physical details and a series are each one field, with their own marks.
+- A size is a number with "cm", "mm" or "in.", straight after a mark or a closing parenthesis, and not in parentheses or quotes itself. A series or a note can start straight after one, even if another size follows. A count of pages is any parenthesis that starts with numbers and a word for pages, leaves or volumes.
 - A date that runs on into other words, as in "1908. Lacks a map" or "1908, 300 p.", stays one field, and the card is doubtful.
 - A month between the publisher's comma and the year is always the date's, even in "John Smith, Jun., 1850". Initials with a comma after them stay in the publisher, as in "Smith, D.L., 1975". Of several publishers, only a comma in the one just before the date gives `odd_date`.
 - An unfinished year keeps its dashes, as in "19--" and "1987-". If they can't be told from the dash of the next area, as in "1987- 3 v.", the card is doubtful. "1987--3 v." is simply 1987.

@@ -182,6 +182,11 @@ A date takes in what leads to its year, as in "cop. 1984", "impr. 1984", "D.L. 1
 complete. So if the publisher has a comma in it, and no comma parts it from the date, the card has
 the doubt `odd_date`, as for "Minuit, dép. lég. 1984".
 
+Where physical details go on to a size with no dash between, they're one field up to it, as in
+"300 p. : ill. (1 col.) ; 24 cm." and "300 p. including index ; 24 cm." A count of pages in
+parentheses, as in "2 v. (1444 p.)", is never a series. "300 p. (Everyman's library ; no. 525)" has
+one.
+
 An undecided card is doubtful for any of these reasons, given here by their names in JSON:
 
 | Doubt | Meaning |

@@ -190,6 +190,18 @@ fn is_number_with_unit(word: Word) -> Bool {
   number_suffix(word) is some(unit) and vocabulary.units.has(unit)
 }
 
+// Whether words in parentheses count pages, as "(xii, [4], 300 p.)" and "(p. 301-600)" do.
+fn is_page_count(phrase: [Word]) -> Bool {
+  at = phrase.find_where(word => word.is_in(vocabulary.units) or is_number_with_unit(word))
+    else return false
+  count = phrase[..at]
+  are_numbers = count.all(word => word.shape is :number or is_roman(word) or word.key is "" | "ca")
+
+  // "(Vivid pages)" and "(Pages from history)" are names.
+  is_name = phrase[0].shape is :capitalized and not count.any(word => word.shape is :number)
+  are_numbers and not is_name
+}
+
 // Returns the clues in the words after the card's mark with this index.
 pub fn after(card: Card, mark: Size) -> List<Clue> {
   short = phrase(card, mark, [:abbreviation])
@@ -219,8 +231,13 @@ pub fn after(card: Card, mark: Size) -> List<Clue> {
   }
 
   if is_date(card, mark) { clues.push(:year) }
-  if is_extent(phrase(card, mark, [:comma])) { clues.push(:extent) }
-  if card.chars[first.start] == '(' { clues.push(:parenthesis) }
+
+  opens_parenthesis = card.chars[first.start] == '('
+  counts_pages =
+    opens_parenthesis and is_page_count(phrase(card, mark, [:abbreviation, :comma, :hyphen]))
+  if counts_pages or is_extent(phrase(card, mark, [:comma])) { clues.push(:extent) }
+  if opens_parenthesis and not counts_pages { clues.push(:parenthesis) }
+
   if starts_with_entry(short, vocabulary.note_openers) { clues.push(:note) }
   if first.key.starts_with("isbn") { clues.push(:isbn) }
   clues

@@ -33,7 +33,9 @@ pub fn Slot.is_remainder(self) -> Bool { @label == "remainder" }
 pub fn is_dash(kind: Kind) -> Bool { kind is :period_dash | :dash }
 
 // A hyphen may be a dash that lost its spaces, and a period may have lost its dash.
-fn can_start_area(kind: Kind) -> Bool { is_dash(kind) or kind is :hyphen | :period | :abbreviation }
+pub fn can_start_area(kind: Kind) -> Bool {
+  is_dash(kind) or kind is :hyphen | :period | :abbreviation
+}
 
 table follows_in_area(from: Slot, kind: Kind, to: Slot) -> Bool {
   :title or :parallel_title or :subtitle | :colon                             | :subtitle            => true

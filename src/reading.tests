@@ -692,6 +692,13 @@ test "whatever is between the extent and the size, they're one field, and it end
     == "physical: {details} | note: Includes map ; 30 cm."
 }
 
+test "nor does a division gain by leaving the details in another field" {
+  long = "2 v.{" : ill.".repeat(20)} ; 24 cm."
+  expect later_outcome(long) == "physical: {long}"
+  expect outcome("Emma. London : Dent, n.d. 300 p. including index ; 24 cm.")
+    .ends_with("date: n.d. | physical: 300 p. including index ; 24 cm.")
+}
+
 test "older details have no mark before the size, and an atlas can have a size of its own" {
   details =
     each("300 p. illus. (12 col.) 24 cm.", "3 v. ; 24 cm. + 1 atlas : ill. (1 col.) ; 30 cm.")

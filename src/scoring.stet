@@ -4,6 +4,7 @@
 import ./cards { Card, Kind, Mark, Spacing }
 import ./clues { Clue }
 import ./order { Slot }
+import ./sizes
 import ./words { Word }
 
 pub type Choice = keep | cut(Slot)
@@ -139,12 +140,14 @@ fn costs_of(card: Card, mark: Mark, has_spaced_colon: Bool) -> Costs {
 
 pub fn junctions(card: Card) -> List<Junction> {
   has_spaced_colon = card.marks.any(mark => mark.kind is :colon and mark.spacing is :both)
+  var found = List.filled_by(card.marks.size, at => clues.after(card, at))
+  sizes.drop_clues_inside(card, edit found)
   List.filled_by(card.marks.size, at => {
     mark = card.marks[at]
     Junction {
       kind: mark.kind,
       costs: costs_of(card, mark, has_spaced_colon),
-      clues: clues.after(card, at),
+      clues: replace(edit found[at], []),
       is_in_aside: mark.is_in_aside,
       can_be_before_year: clues.can_be_before_year(card, mark),
     }
