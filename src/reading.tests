@@ -734,3 +734,20 @@ test "a series can start with a number, or with a word for pages" {
   series = each("(100 great books ; 3)", "(Pages from history)", "(Vivid pages ; 2)", "(33 1/3)")
   expect later_outcome("300 p. -- {series}") == "physical: 300 p. | series: {series}"
 }
+
+// The outcome of a card with this title, all of whose spaces around marks were dropped.
+fn title_outcome(title: Str) -> Text {
+  outcome("{title}/Michael Lyons.--London:Dent,1989.")
+    .replace(" | contributor: Michael Lyons | place: London | publisher: Dent | date: 1989", "")
+}
+
+test "a subtitle isn't missed after a short word in capitals, or a year" {
+  (title, subtitle) = each(
+    ("JFK", "A life"),
+    ("World War II", "A short history"),
+    ("Apollo 13", "A memoir"),
+    ("Europe since 1945", "50 years of change"),
+  )
+
+  expect title_outcome("{title}:{subtitle}") == "title: {title} | subtitle: {subtitle}"
+}
