@@ -751,3 +751,51 @@ test "a subtitle isn't missed after a short word in capitals, or a year" {
 
   expect title_outcome("{title}:{subtitle}") == "title: {title} | subtitle: {subtitle}"
 }
+
+type Digit = u8 where it <= 9
+type Letter = u8 where it < 26
+type ShortWord = List<Letter> where 1 <= it.size <= 4
+type Figure = List<Digit> where 1 <= it.size <= 5
+type Year = Int where 1400 <= it < 2200
+type TitleEnd = capitals(ShortWord) | number(Figure)
+
+fn TitleEnd.text(self) -> Text {
+  match self {
+    :capitals(letters) => letters.map(letter => "{Char('A' + letter)}").join("")
+    :number(digits) => digits.map(digit => "{digit}").join("")
+  }
+}
+
+fn expect_divided_as_after_a_name(title: Str, subtitle: Str) {
+  expect title_outcome("Kennedy:{subtitle}") == "title: Kennedy | subtitle: {subtitle}"
+  expect title_outcome("{title}:{subtitle}") == "title: {title} | subtitle: {subtitle}"
+}
+
+test "a subtitle that starts with a word divides, whatever the title ends in" (end: TitleEnd) {
+  for subtitle in ["A life", "a life", "An essay", "THE LIFE", "A 1960s life", "I was there"] {
+    expect_divided_as_after_a_name("Project {end.text()}", subtitle)
+  }
+}
+
+test "so does one that starts with any number, after any year" (year: Year, number: Figure) {
+  subtitle = "{TitleEnd.number(number).text()} years of change"
+  for title in ["Europe since {year}", "Europe, 1400-{year}", "Europe, {year}-45"] {
+    expect_divided_as_after_a_name(title, subtitle)
+  }
+}
+
+test "a time, a verse or a code stays whole" {
+  title = each(
+    "3:10 to Yuma",
+    "John 3:16",
+    "John 3:16-4:2 explained",
+    "Europe 1945, 3:10 to Yuma",
+    "TCP/IP illustrated",
+    "Report 1984/85",
+    "ISO 9001:2000 explained",
+    "CSI:NY casebook",
+    "Q:A",
+  )
+
+  expect title_outcome(title) == "title: {title}"
+}
