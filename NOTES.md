@@ -29,6 +29,7 @@ None.
 - Where a colon or a semicolon divides and a whole dash starts the next field, as in "Austen; --2nd ed." and "Git: --force explained", the dash stays in that field, and the card is doubtful. That goes inside a guess too, but not if a bracket was typed before the dash, as in "Austen ; [----]".
 - A bracket with no partner stays where it was typed, and marks no words as guessed. A guess inside another guess is never divided.
 - Marks inside parentheses or double quotation marks, including „…“, «…» and »…«, count strongly as part of the words.
+- Before a colon with no spaces, a year is any number from 1400 to 2199, or the end of a range like "1939-45". So "BS 1629:1989" is divided, and "ISO 9001:2000" isn't. Other short codes stay whole, as in "CSI:NY" and "JFK:50 years on".
 - Contributors are divided at semicolons only, so "A, B and C" is one field. A semicolon there nearly always divides, however it's spaced. Physical details and a series are each one field, with their own marks.
 - A size is a number with "cm", "mm" or "in.", straight after a mark or a closing parenthesis, and not in parentheses or quotes itself. A series or a note can start straight after one, even if another size follows. A count of pages is any parenthesis that starts with numbers and a word for pages, leaves or volumes.
 - A date that runs on into other words, as in "1908. Lacks a map" or "1908, 300 p.", stays one field, and the card is doubtful.

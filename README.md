@@ -187,6 +187,10 @@ Where physical details go on to a size with no dash between, they're one field u
 parentheses, as in "2 v. (1444 p.)", is never a series. "300 p. (Everyman's library ; no. 525)" has
 one.
 
+A mark with no spaces stays inside a number or a short code, as in "3:10 to Yuma", "John 3:16" and
+"TCP/IP illustrated". But a colon still starts a subtitle before "A", "An", "The" or "I" and another
+word, as in "JFK:A life", and after a year, as in "Europe since 1945:50 years of change".
+
 An undecided card is doubtful for any of these reasons, given here by their names in JSON:
 
 | Doubt | Meaning |
