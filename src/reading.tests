@@ -799,3 +799,19 @@ test "a time, a verse or a code stays whole" {
 
   expect title_outcome(title) == "title: {title}"
 }
+
+test "a spaced dash ends a note" {
+  note = each(`"A Borzoi book."`, "Translation of: Que faire?")
+  expect later_outcome("300 p. -- {note} -- Gift of the author.")
+    == "physical: 300 p. | note: {note} | note: Gift of the author"
+}
+
+expect later_outcome("Includes index -- 300 p. ; 24 cm.")
+  == "note: Includes index | remainder: 300 p. ; 24 cm.\ndoubt: remainder"
+
+test "a contents note stays whole up to a period and a dash, or an ISBN" {
+  expect later_outcome("Contents: Preface -- Emma -- Bibliography -- Index. -- Gift of the author.")
+    == "note: Contents: Preface -- Emma -- Bibliography -- Index | note: Gift of the author"
+  expect later_outcome("Contents: Emma -- Persuasion -- ISBN 0-460-00024-1.")
+    == "note: Contents: Emma -- Persuasion | isbn: ISBN 0-460-00024-1"
+}
