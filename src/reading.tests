@@ -807,11 +807,103 @@ test "a spaced dash ends a note" {
 }
 
 expect later_outcome("Includes index -- 300 p. ; 24 cm.")
-  == "note: Includes index | remainder: 300 p. ; 24 cm.\ndoubt: remainder"
+  == "remainder: Includes index | physical: 300 p. ; 24 cm.\ndoubt: remainder"
 
 test "a contents note stays whole up to a period and a dash, or an ISBN" {
   expect later_outcome("Contents: Preface -- Emma -- Bibliography -- Index. -- Gift of the author.")
     == "note: Contents: Preface -- Emma -- Bibliography -- Index | note: Gift of the author"
   expect later_outcome("Contents: Emma -- Persuasion -- ISBN 0-460-00024-1.")
     == "note: Contents: Emma -- Persuasion | isbn: ISBN 0-460-00024-1"
+}
+
+table Remark  | text: Str {
+  plain       | "Gift of the author"
+  quoted      | `"A Borzoi book."`
+  question    | "Translation of: Que faire?"
+  known       | "Includes index"
+  opener      | "Bibliography"
+  guessed     | "[Spine damaged]"
+  tight_dash  | `"Published for the Society"--Cover`
+  in_quotes   | `"Read it -- then read it again."`
+  in_aside    | "Signed (twice -- Index and cover)"
+  mention     | "Lacks a map. Contents damaged"
+  quoted_word | `"Contents may vary"`
+}
+
+table Dash | text: Str {
+  double   | " -- "
+  em       | " — "
+  single   | " - "
+}
+
+fn record_of(areas: Str) -> Text { later_outcome(areas).cut('\n').0 }
+
+test "drawn notes with spaced dashes between them are each a note" (drawn: List<(Dash, Remark)>) {
+  areas = "300 p." + drawn.map(((dash, remark)) => dash.text + remark.text).join("")
+  expect record_of(areas)
+    == "physical: 300 p." + drawn.map(((_, remark)) => " | note: {remark.text}").join("")
+}
+
+test "whatever follows a note and a spaced dash, it's read as it is after a period and a dash" {
+  note = each(Remark.all).text
+  next = each("300 p. ; 24 cm.", "(Classics)", "2nd ed.", "London copy", "ISBN 0140445773", "Index")
+  with_period = later_outcome("300 p. -- {note}. -- {next}")
+
+  // A division that keeps the dash keeps the period too.
+  expect later_outcome("300 p. -- {note} -- {next}")
+    == with_period.replace("{note}. --", "{note} --")
+}
+
+test "a dash without a space on each side stays in its note" {
+  note = "Gift{each("--", " --", "-- ", "-", "—")}of the author"
+  expect later_outcome("300 p. -- {note}") == "physical: 300 p. | note: {note}"
+}
+
+// Most of these look like the start of some other field.
+table Part | text: Str {
+  plain    | "Emma"
+  opener   | "Bibliography"
+  again    | "Contents of a life"
+  extent   | "300 pages"
+  series   | "(Classics)"
+  edition  | "First edition"
+  place    | "London"
+  volume   | "v. 2. Index"
+  aside    | "Poems (Early. -- Index)"
+  ellipsis | "And then ... and so on"
+}
+
+test "a drawn contents note is whole, wherever it starts and ends" (parts: List<(Bool, Part)>) {
+  contents = "Contents: Preface"
+    + parts.map(((is_spaced, part)) => (if is_spaced { " -- " } else { "--" }) + part.text).join("")
+  starts = [
+    ("", ""),
+    ("300 p. -- ", "physical: 300 p. | "),
+    ("300 p. ", "physical: 300 p. | "),
+    ("Includes index -- ", "note: Includes index | "),
+    ("Includes index--", "note: Includes index | "),
+  ]
+
+  ends = [
+    (".", ""),
+    (
+      ". -- Gift -- Signed -- Worn -- Torn",
+      " | note: Gift | note: Signed | note: Worn | note: Torn",
+    ),
+    (" -- ISBN 0140445773 -- Gift", " | isbn: ISBN 0140445773 | note: Gift"),
+    (". ISBN 0140445773", " | isbn: ISBN 0140445773"),
+  ]
+
+  for (before, fields_before) in starts {
+    for (after, fields_after) in ends {
+      expect later_outcome("{before}{contents}{after}")
+        == "{fields_before}note: {contents}{fields_after}"
+    }
+  }
+}
+
+test "a title that has the word is no contents note" {
+  title = "Poems{each(". ", " : ", " -- ")}Contents of a life"
+  expect divisions("{title} / Ann Lee. -- London : Dent, 1906 -- 300 p. -- Gift -- Signed")[0]
+    .ends_with("date: 1906 | physical: 300 p. | note: Gift | note: Signed")
 }
