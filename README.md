@@ -191,6 +191,10 @@ A mark with no spaces stays inside a number or a short code, as in "3:10 to Yuma
 "TCP/IP illustrated". But a colon still starts a subtitle before "A", "An", "The" or "I" and another
 word, as in "JFK:A life", and after a year, as in "Europe since 1945:50 years of change".
 
+A dash with a space on each side ends a note, as a period and a dash do, unless it's in quotes or
+parentheses. The exception is a note that starts with "Contents", whose parts are typed with dashes.
+It stays whole up to a period and a dash, or an ISBN.
+
 An undecided card is doubtful for any of these reasons, given here by their names in JSON:
 
 | Doubt | Meaning |

@@ -467,7 +467,7 @@ test "wherever such a dash starts no area, the card is listed" {
     "Emma. -- London#Dent, 1906.",
     "Emma. -- London : Dent, 1906#",
     "Emma. -- London : Dent, 1906. -- Contents#the early years",
-    "Emma. -- London : Dent, 1906. -- Includes index#Spine damaged",
+    "Emma. -- London : Dent, 1906. -- Contents: Emma#Index",
   )
 
   expect not doubts(card.replace("#", each(":--", ";--", ":—", ";—"))).is_empty()
@@ -847,12 +847,14 @@ test "drawn notes with spaced dashes between them are each a note" (drawn: List<
 test "whatever follows a note and a spaced dash, it's read as it is after a period and a dash" {
   note = each(Remark.all).text
   next = each("300 p. ; 24 cm.", "(Classics)", "2nd ed.", "London copy", "ISBN 0140445773", "Index")
-  with_period = later_outcome("300 p. -- {note}. -- {next}")
 
-  // A division that keeps the dash keeps the period too.
-  expect later_outcome("300 p. -- {note} -- {next}")
-    == with_period.replace("{note}. --", "{note} --")
+  // A division that keeps the dash in a field keeps the period too.
+  expect later_outcome("300 p. -- {note} -- {next}").replace(". --", " --")
+    == later_outcome("300 p. -- {note}. -- {next}").replace(". --", " --")
 }
+
+expect later_outcome("Includes index;--Spine damaged")
+  == "note: Includes index; | note: Spine damaged"
 
 test "a dash without a space on each side stays in its note" {
   note = "Gift{each("--", " --", "-- ", "-", "—")}of the author"
@@ -907,3 +909,9 @@ test "a title that has the word is no contents note" {
   expect divisions("{title} / Ann Lee. -- London : Dent, 1906 -- 300 p. -- Gift -- Signed")[0]
     .ends_with("date: 1906 | physical: 300 p. | note: Gift | note: Signed")
 }
+
+expect outcome("Poems. Contents of a life / Ann Lee. London : Dent, 1906. 300 p.")
+  .ends_with("date: 1906 | physical: 300 p.")
+
+expect outcome("Emma. London : Dent. 1906. Contents: Emma -- Index")
+  .ends_with("date: 1906 | note: Contents: Emma -- Index")

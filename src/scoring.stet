@@ -3,6 +3,7 @@
 // last field.
 import ./cards { Card, Kind, Mark, Spacing }
 import ./clues { Clue }
+import ./contents_notes
 import ./order { Slot }
 import ./sizes
 import ./vocabulary
@@ -72,7 +73,6 @@ table evidence(slot: Slot, clue: Clue) -> i8 {
 table is_usual_in(slot: Slot, kind: Kind) -> Bool {
   :physical or :series or :note or :isbn | :colon or :semicolon or :equals => true
   :series                                | :slash                          => true
-  :note                                  | :dash                           => true
   _                                      | _                               => false
 }
 
@@ -100,10 +100,12 @@ pub fn closing(slot: Slot) -> Int {
 // All that scoring needs to know about one mark.
 pub type Junction {
   kind: Kind,
+  spacing: Spacing,
   costs: Costs,
   pub readonly clues: List<Clue>,
   is_in_aside: Bool,
   can_be_before_year: Bool,
+  is_in_contents: Bool,
 }
 
 fn is_short_code(word: Word) -> Bool { word.shape is :capitalized | :number and word.key.size <= 3 }
@@ -168,14 +170,17 @@ pub fn junctions(card: Card) -> List<Junction> {
   has_spaced_colon = card.marks.any(mark => mark.kind is :colon and mark.spacing is :both)
   var found = List.filled_by(card.marks.size, at => clues.after(card, at))
   sizes.drop_clues_inside(card, edit found)
+  in_contents = contents_notes.marks_inside(card, found)
   List.filled_by(card.marks.size, at => {
     mark = card.marks[at]
     Junction {
       kind: mark.kind,
+      spacing: mark.spacing,
       costs: costs_of(card, mark, has_spaced_colon),
       clues: replace(edit found[at], []),
       is_in_aside: mark.is_in_aside,
       can_be_before_year: clues.can_be_before_year(card, mark),
+      is_in_contents: in_contents[at],
     }
   })
 }
@@ -184,6 +189,11 @@ pub fn junctions(card: Card) -> List<Junction> {
 pub fn Junction.keep_points(self, slot: Slot) -> Int {
   if @is_in_aside or is_usual_in(slot, @kind) { return 0 }
   if slot is :date and @can_be_before_year { return 0 }
+
+  // A spaced dash ends a note as surely as a period and a dash do, except in a contents note.
+  if slot is :note and @kind is :dash and @spacing is :both {
+    return if @is_in_contents { 0 } else { -Int(typed_costs(:period_dash, :both).keep) }
+  }
 
   if is_odd_dash(slot, @kind) { return -Int(@costs.keep) - 2 }
 
@@ -227,5 +237,9 @@ pub fn Junction.points(self, from: Slot, choice: Choice) -> Int? {
 
   :cut(to) = choice else return @keep_points(from)
   if not order.can_follow(from, @kind, to) { return none }
+
+  // The earlier areas are left open, in case "Contents" was a word of the title.
+  if @is_in_contents and to.area is :physical | :series | :notes { return none }
+
   (try @likeness(from, to)) + sequence_points(from, @kind, to) - @costs.cut
 }
