@@ -206,7 +206,7 @@ An undecided card is doubtful for any of these reasons, given here by their name
 | `unused_slash` | The title has a slash, and no contributor was found |
 | `stray_bracket` | A square bracket has no partner |
 | `no_publisher`, `no_date` | That field wasn't found |
-| `odd_date` | The date has other words in it, or may be cut short |
+| `odd_date` | The date has other words in it, or may be cut short, as when its start is left in the publisher |
 | `second_card` | There are two sets of publication details, as when a blank line is missing |
 | `wide_mark` | The card has full-width punctuation, which isn't read as marks |
 
@@ -298,6 +298,10 @@ cards, and `cardreader a --review b | cat > b` can lose the records.
 - When a month's abbreviation keeps its period, and that `;--` and `:--` divide as a spaced dash
   does, or else get the card listed.
 - That a card is listed if its date runs on, or if it's two cards with no blank line between them.
+- Where a date starts, where physical details and notes end, and when a colon with no spaces divides.
+  Generated cards check each of those.
+- That `--review` replaces a text list exactly if `--decisions` accepts it and finds no decision, on
+  generated edits.
 - That a card is listed if a whole dash starts the field after a colon or a semicolon.
 - Reading the decisions files, in order, and spelling out a card's control characters to match it.
   Divisions of generated cards are chosen in their lists, to see that they become the records.

@@ -123,6 +123,7 @@ def check_round(originals):
     listed = pathlib.Path("list").read_text("utf-8").split("\n\n")
     edited = [re.sub(r"(?s)(.*\n)  division [^\n]*", r"\1chosen", entry, count=1) for entry in listed[1:]]
     pathlib.Path("decisions").write_text("\n\n".join(edited), "utf-8")
+    read([], "--review", "list")  # The list itself is unedited, so it can be replaced.
 
     own, alike = {}, {}
     for card, record in zip(originals, before):
@@ -151,7 +152,10 @@ def check_enormous_cards():
     all_ties = "Dune" + ": Dune" * 20_000
     deep = "[a : " * 20_000 + "b]" * 20_000
     one_gap = "a" + " .-" * 100_000 + "b"
-    for card in [no_blank_lines, all_ties, deep, one_gap]:
+    long_date = "Emma. -- Dent" + ", Sept. 5" * 20_000 + ", 1906"
+    long_details = "Emma. -- 2 v." + " (1 col.) ill." * 20_000 + " ; 24 cm."
+    long_contents = "Emma. -- Contents: Emma" + " -- Index" * 20_000
+    for card in [no_blank_lines, all_ties, deep, one_gap, long_date, long_details, long_contents]:
         records, _ = read([card])
         assert records[0]["doubtful"]
     check_round([all_ties, deep, one_gap, "\x1b: " * 20_000 + "a"])
