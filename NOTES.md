@@ -37,7 +37,7 @@
 - An unfinished year keeps its dashes, as in "19--" and "1987-". If they can't be told from the dash of the next area, as in "1987- 3 v.", the card is doubtful. "1987--3 v." is simply 1987.
 - Divisions agree on a field, and it gets no star, only if they all have it at the same place on the card.
 - After the physical details, a series or a note, unrecognized text that follows a dash is a note. Before them, it's a remainder. But a dash with no period, and without a space on each side, may stay in its field. The card is then doubtful, unless that field is a title or a note and the dash doesn't touch a colon or a semicolon before it.
-- A single hyphen with a space on each side ends a note too, even in "1914 - 1918". So does the dash of "index;--Gift", which counts as spaced.
+- A single hyphen with a space on each side ends a note too, even in "1914 - 1918". So does the dash of "index;--Gift", which counts as spaced. A dash in a pair of single quotes doesn't, though they shield no other mark.
 - A contents note starts with that word in any letter case, but not in quotes, nor as a later sentence of another note. Before the date, it needs a dash before it. An abbreviation's period before a dash ends it like any other, as in "Contents: Poems, 2nd ser. -- Plays".
 - Two cards with no blank line between them get one record. It's doubtful if both have details like "London : Dent, 1906", unless those are in a note that starts in a known way, such as "Originally published". A later part of a contents note doesn't count as that.
 - A card with no words at all is one remainder.

@@ -114,3 +114,15 @@ pub fn aside_depths(chars: [Char]) -> List<Int> {
   in_quotations = paired_depths(quotation_steps(chars), proof_only(chars))
   List.filled_by(chars.size + 1, at => in_parentheses[at] + in_quotations[at])
 }
+
+fn single_quote_step(chars: [Char], at: Size) -> Step {
+  if chars[at] is not '\'' | '‘' | '’' { return 0 }
+  if not is_wordlike(chars, at + 1) { return -1 }
+  if is_wordlike(chars, at - 1) or chars[at] == '’' { 0 } else { 1 }
+}
+
+// Single quotation marks make no aside, since they can't always be told from apostrophes.
+pub fn single_quote_depths(chars: [Char]) -> List<Int> {
+  steps = List.filled_by(chars.size, at => single_quote_step(chars, at))
+  paired_depths(steps, proof_only(chars))
+}

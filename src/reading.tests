@@ -825,6 +825,9 @@ table Remark  | text: Str {
   guessed     | "[Spine damaged]"
   tight_dash  | `"Published for the Society"--Cover`
   in_quotes   | `"Read it -- then read it again."`
+  in_singles  | "'Don't read it -- yet.'"
+  in_curly    | "‘Read it -- twice’"
+  apostrophes | "The authors' copy, in Ann's hand"
   in_aside    | "Signed (twice -- Index and cover)"
   mention     | "Lacks a map. Contents damaged"
   quoted_word | `"Contents may vary"`

@@ -4,6 +4,7 @@
 import ./cards { Card, Kind, Mark, Spacing }
 import ./clues { Clue }
 import ./contents_notes
+import ./nesting
 import ./order { Slot }
 import ./sizes
 import ./vocabulary
@@ -100,12 +101,12 @@ pub fn closing(slot: Slot) -> Int {
 // All that scoring needs to know about one mark.
 pub type Junction {
   kind: Kind,
-  spacing: Spacing,
   costs: Costs,
   pub readonly clues: List<Clue>,
   is_in_aside: Bool,
   can_be_before_year: Bool,
   is_in_contents: Bool,
+  ends_note: Bool,
 }
 
 fn is_short_code(word: Word) -> Bool { word.shape is :capitalized | :number and word.key.size <= 3 }
@@ -171,16 +172,18 @@ pub fn junctions(card: Card) -> List<Junction> {
   var found = List.filled_by(card.marks.size, at => clues.after(card, at))
   sizes.drop_clues_inside(card, edit found)
   in_contents = contents_notes.marks_inside(card, found)
+  quote_depths = nesting.single_quote_depths(card.chars)
   List.filled_by(card.marks.size, at => {
     mark = card.marks[at]
+    is_spaced_dash = mark.kind is :dash and mark.spacing is :both
     Junction {
       kind: mark.kind,
-      spacing: mark.spacing,
       costs: costs_of(card, mark, has_spaced_colon),
       clues: replace(edit found[at], []),
       is_in_aside: mark.is_in_aside,
       can_be_before_year: clues.can_be_before_year(card, mark),
       is_in_contents: in_contents[at],
+      ends_note: is_spaced_dash and not in_contents[at] and quote_depths[mark.start] == 0,
     }
   })
 }
@@ -190,9 +193,9 @@ pub fn Junction.keep_points(self, slot: Slot) -> Int {
   if @is_in_aside or is_usual_in(slot, @kind) { return 0 }
   if slot is :date and @can_be_before_year { return 0 }
 
-  // A spaced dash ends a note as surely as a period and a dash do, except in a contents note.
-  if slot is :note and @kind is :dash and @spacing is :both {
-    return if @is_in_contents { 0 } else { -Int(typed_costs(:period_dash, :both).keep) }
+  // A dash that ends a note does so as surely as a period and a dash. Any other is the note's own.
+  if slot is :note and @kind is :dash {
+    return if @ends_note { -Int(typed_costs(:period_dash, :both).keep) } else { 0 }
   }
 
   if is_odd_dash(slot, @kind) { return -Int(@costs.keep) - 2 }
