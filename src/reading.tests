@@ -681,15 +681,19 @@ table Measure | text: Str {
 
 test "whatever is between the extent and the size, they're one field, and it ends there" (
   between: List<Detail>,
-  size: Measure,
 ) {
-  details = "2 v." + between.map(detail => detail.text).join("") + size.text
-  expect later_outcome(details) == "physical: {details}"
+  for size in Measure.all {
+    details = "2 v." + between.map(detail => detail.text).join("") + size.text
 
-  ended = if details.ends_with(".") { details } else { "{details}." }
-  expect later_outcome("{ended} (Classics ; 5)") == "physical: {details} | series: (Classics ; 5)"
-  expect later_outcome("{ended} Includes map ; 30 cm.")
-    == "physical: {details} | note: Includes map ; 30 cm."
+    // "in" is no known abbreviation, so the period that ends its area is dropped.
+    physical = "physical: {if size is :inches { details.trim_suffix(".") } else { details[..] }}"
+    expect later_outcome(details) == physical
+
+    ended = if details.ends_with(".") { details } else { "{details}." }
+    expect later_outcome("{ended} (Classics ; 5)") == "{physical} | series: (Classics ; 5)"
+    expect later_outcome("{ended} Includes map ; 30 cm.")
+      == "{physical} | note: Includes map ; 30 cm."
+  }
 }
 
 test "nor does a division gain by leaving the details in another field" {
