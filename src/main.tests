@@ -11,7 +11,7 @@ import ./samples { Joint, Phrase, are_alike, card_text, words_and_guesses }
 const emma = "Emma/Jane Austen.--\n[London:Dent],1906.\n"
 const victor = "\n\nVictor/Victoria. — London:Dent, 1982.\n"
 
-fn with_tool(scene: fn()) {
+pub fn with_tool(scene: fn()) {
   scenarios.run(main, autostart: false, files: [("a", emma), ("b", victor)], scene)
 }
 
