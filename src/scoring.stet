@@ -3,12 +3,11 @@
 // last field.
 import ./cards { Card, Kind, Mark, Spacing }
 import ./clues { Clue }
+import ./codes
 import ./contents_notes
 import ./nesting
 import ./order { Slot }
 import ./sizes
-import ./vocabulary
-import ./words { Word }
 
 pub type Choice = keep | cut(Slot)
 
@@ -109,52 +108,8 @@ pub type Junction {
   ends_note: Bool,
 }
 
-fn is_short_code(word: Word) -> Bool { word.shape is :capitalized | :number and word.key.size <= 3 }
-
-// Whether the word with this index is the "A" of "A life", or the "I" of "I was there".
-fn starts_phrase(card: Card, at: Size) -> Bool {
-  word = card.words[at]
-  (word.is_in(vocabulary.articles) or word.key == "i")
-    and card.words.get(at + 1) is some(next)
-    and card.chars[word.end..next.start].all(char => char is ' ' | '[')
-}
-
-// Whether the word with this index is a year, or the "45" of "1939-45".
-fn ends_year(card: Card, at: Size) -> Bool {
-  word = card.words[at]
-  clues.is_year(card.chars, word)
-    or (card.words.get(at - 1) is some(first)
-      and clues.is_year(card.chars, first)
-      and first.key.size >= 4  // The "16-" of "John 3:16-4:2" looks like an unfinished year.
-      and card.chars[first.end..word.start].all(words.is_short_dash))
-}
-
-// Whether the mark is inside something like "3:10", "1984/85" or "TCP/IP".
-fn is_in_code(card: Card, mark: Mark) -> Bool {
-  if mark.spacing is not :neither or mark.kind is not :colon | :slash | :equals { return false }
-
-  // "JFK:A life" and "Europe since 1945:50 years of change" only look like codes.
-  if mark.kind is :colon
-      and (starts_phrase(card, mark.next_word) or ends_year(card, mark.next_word - 1)) {
-    return false
-  }
-
-  previous = card.words[mark.next_word - 1]
-  next = card.words[mark.next_word]
-  is_initial = next.is_single_letter() and card.chars.get(next.end) == '.'
-  is_capitals = not card.chars[previous.start..next.end].any(char => char is 'a'..='z')
-  (previous.shape is :number and next.shape is :number)
-    or (is_short_code(previous) and is_short_code(next) and is_capitals and not is_initial)
-}
-
-fn is_between_initials(card: Card, mark: Mark) -> Bool {
-  mark.kind is :abbreviation
-    and card.words[mark.next_word - 1].is_single_letter()
-    and card.words[mark.next_word].is_single_letter()
-}
-
 fn costs_of(card: Card, mark: Mark, has_spaced_colon: Bool) -> Costs {
-  if mark.is_in_aside or is_in_code(card, mark) or is_between_initials(card, mark) {
+  if mark.is_in_aside or codes.is_in_code(card, mark) or codes.is_between_initials(card, mark) {
     return Costs { cut: 10 }
   }
 
