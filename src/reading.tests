@@ -911,6 +911,12 @@ test "a drawn contents note is whole, wherever it starts and ends" (parts: List<
   }
 }
 
+test "the word Contents inside physical details starts no contents note" {
+  details = "300 p. Contents list ; 24 cm"
+  expect later_outcome("{details} -- Gift -- Signed")
+    == "physical: {details} | note: Gift | note: Signed"
+}
+
 test "a title that has the word is no contents note" {
   title = "Poems{each(". ", " : ", " -- ")}Contents of a life"
   expect divisions("{title} / Ann Lee. -- London : Dent, 1906 -- 300 p. -- Gift -- Signed")[0]

@@ -122,10 +122,15 @@ fn costs_of(card: Card, mark: Mark, has_spaced_colon: Bool) -> Costs {
   typed_costs(mark.kind, mark.spacing)
 }
 
+// The clues after each mark. The false ones inside physical details are dropped before any other
+// rule sees them, or the "Contents" of "300 p. Contents list ; 24 cm." would start a contents note.
+fn clues_on(card: Card) -> List<List<Clue>> {
+  sizes.without_false_clues(card, List.filled_by(card.marks.size, at => clues.after(card, at)))
+}
+
 pub fn junctions(card: Card) -> List<Junction> {
   has_spaced_colon = card.marks.any(mark => mark.kind is :colon and mark.spacing is :both)
-  var found = List.filled_by(card.marks.size, at => clues.after(card, at))
-  sizes.drop_clues_inside(card, edit found)
+  var found = clues_on(card)
   in_contents = contents_notes.marks_inside(card, found)
   quote_depths = nesting.single_quote_depths(card.chars)
   List.filled_by(card.marks.size, at => {

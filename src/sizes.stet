@@ -49,19 +49,31 @@ fn sizes_ahead(card: Card) -> List<Bool> {
   ahead
 }
 
-// Physical details are one field from their extent to their size, so what looks like the start of
-// another field there isn't one. `found` has the clues after each mark.
-pub fn drop_clues_inside(card: Card, edit found: [List<Clue>]) {
+// For each mark, whether it's between an extent and its size. `found` has the clues after each
+// mark.
+fn marks_inside(card: Card, found: [List<Clue>]) -> List<Bool> {
   ahead = sizes_ahead(card)
-  var is_after_extent = false
+  var inside = List<Bool>(), is_after_extent = false
   for at, mark in card.marks {
-    // A hyphen keeps its clues, since it may be a dash that lost its spaces.
-    if is_after_extent and ahead[at] and mark.kind is not :hyphen {
-      found[at].retain(clue => clue is not :lowercase | :article | :parenthesis | :note | :isbn)
-    }
+    inside.push(is_after_extent and ahead[at])
 
     // The details go on after a size with what comes with the book: "24 cm. + 1 atlas".
     if ends_details(card, mark) and card.chars.get(mark.end) != '+' { is_after_extent = false }
     if found[at].has(:extent) and order.can_start_area(mark.kind) { is_after_extent = true }
   }
+
+  inside
+}
+
+// Physical details are one field from their extent to their size, so what looks like the start of
+// another field there isn't one. Returns the clues after each mark, without those false ones.
+pub fn without_false_clues(card: Card, take found: List<List<Clue>>) -> List<List<Clue>> {
+  for at, is_inside in marks_inside(card, found) {
+    // A hyphen keeps its clues, since it may be a dash that lost its spaces.
+    if is_inside and card.marks[at].kind is not :hyphen {
+      found[at].retain(clue => clue is not :lowercase | :article | :parenthesis | :note | :isbn)
+    }
+  }
+
+  found
 }
