@@ -1,6 +1,8 @@
 // Gives points for each thing that can be done at a mark: keeping it among the words, or cutting
 // there to start a field. A division's score is the sum over its marks, plus the `closing` of its
 // last field.
+part note_rules
+
 import ./cards { Card, Kind, Mark, Spacing }
 import ./clues { Clue }
 import ./codes
@@ -76,20 +78,18 @@ table is_usual_in(slot: Slot, kind: Kind) -> Bool {
   _                                      | _                               => false
 }
 
-// Whether a field seldom has such a mark in it, however it's spaced.
-table is_odd_in(slot: Slot, kind: Kind, is_before_year: Bool) -> Bool {
-  :place or :publisher                 | :colon or :semicolon | _    => true
-  :place or :publisher                 | :comma               | true => true
-  :place                               | :slash               | _    => true
-  :date                                | :period              | _    => true
-  :contributor or :edition_contributor | :semicolon           | _    => true
-  _                                    | _                    | _    => false
-}
-
-// A title or a note can have a dash of its own. In any other field, it has probably ended the area.
-// It costs less than the marks above, since a name can have one too: "St.-Exupéry".
-fn is_odd_dash(slot: Slot, kind: Kind) -> Bool {
-  kind is :dash and slot is not :title | :parallel_title | :subtitle | :note
+// The further cost of keeping a mark in a field that seldom has one, however it's spaced. Outside a
+// title, a dash has probably ended the area. It costs less than the other marks, since a name can
+// have one too: "St.-Exupéry".
+table odd_mark_cost(slot: Slot, kind: Kind, is_before_year: Bool) -> u8 {
+  :place or :publisher                   | :colon or :semicolon | _    => 5
+  :place or :publisher                   | :comma               | true => 5
+  :place                                 | :slash               | _    => 5
+  :date                                  | :period              | _    => 5
+  :contributor or :edition_contributor   | :semicolon           | _    => 5
+  :title or :parallel_title or :subtitle | :dash                | _    => 0
+  _                                      | :dash                | _    => 2
+  _                                      | _                    | _    => 0
 }
 
 // The points for ending an area with this field. Publication details should end with a date.
@@ -104,8 +104,7 @@ pub type Junction {
   pub readonly clues: List<Clue>,
   is_in_aside: Bool,
   can_be_before_year: Bool,
-  is_in_contents: Bool,
-  ends_note: Bool,
+  note_mark: NoteMark,
 }
 
 fn costs_of(card: Card, mark: Mark, has_spaced_colon: Bool) -> Costs {
@@ -131,19 +130,16 @@ fn clues_on(card: Card) -> List<List<Clue>> {
 pub fn junctions(card: Card) -> List<Junction> {
   has_spaced_colon = card.marks.any(mark => mark.kind is :colon and mark.spacing is :both)
   var found = clues_on(card)
-  in_contents = contents_notes.marks_inside(card, found)
-  quote_depths = nesting.single_quote_depths(card.chars)
+  for_notes = note_marks(card, found)
   List.filled_by(card.marks.size, at => {
     mark = card.marks[at]
-    is_spaced_dash = mark.kind is :dash and mark.spacing is :both
     Junction {
       kind: mark.kind,
       costs: costs_of(card, mark, has_spaced_colon),
       clues: replace(edit found[at], []),
       is_in_aside: mark.is_in_aside,
       can_be_before_year: clues.can_be_before_year(card, mark),
-      is_in_contents: in_contents[at],
-      ends_note: is_spaced_dash and not in_contents[at] and quote_depths[mark.start] == 0,
+      note_mark: for_notes[at],
     }
   })
 }
@@ -152,23 +148,8 @@ pub fn junctions(card: Card) -> List<Junction> {
 pub fn Junction.keep_points(self, slot: Slot) -> Int {
   if @is_in_aside or is_usual_in(slot, @kind) { return 0 }
   if slot is :date and @can_be_before_year { return 0 }
-
-  // A dash that ends a note does so as surely as a period and a dash. Any other is the note's own.
-  if slot is :note and @kind is :dash {
-    return if @ends_note { -Int(typed_costs(:period_dash, :both).keep) } else { 0 }
-  }
-
-  if is_odd_dash(slot, @kind) { return -Int(@costs.keep) - 2 }
-
-  -Int(@costs.keep) - if is_odd_in(slot, @kind, @clues.has(:year)) { 5 } else { 0 }
-}
-
-// Once the book has been described, anything after a dash is a note, unless it looks like an area
-// that's out of order.
-fn Junction.is_free_note(self, from: Slot) -> Bool {
-  from.area is :physical | :series | :notes
-    and order.is_dash(@kind)
-    and not @clues.any(clue => clue is :edition | :place | :publisher | :extent | :note | :isbn)
+  if @note_mark.kept_dash_points(slot) is some(points) { return points }
+  -Int(@costs.keep) - Int(odd_mark_cost(slot, @kind, @clues.has(:year)))
 }
 
 // The points that a field gets for what comes before it.
@@ -189,7 +170,7 @@ fn needs_clue(slot: Slot) -> Bool {
 
 // The points for how much the words after the mark look like this field, or none if they can't be.
 fn Junction.likeness(self, from: Slot, to: Slot) -> Int? {
-  if to is :note and @is_free_note(from) { return -3 }
+  if @note_mark.free_note_points(from, to) is some(points) { return points }
   clue_points = @clues.sum(clue => Int(evidence(to, clue)))
   if needs_clue(to) and clue_points <= 0 { none } else { base(to) + clue_points }
 }
@@ -199,10 +180,6 @@ pub fn Junction.points(self, from: Slot, choice: Choice) -> Int? {
   claim never panics
 
   :cut(to) = choice else return @keep_points(from)
-  if not order.can_follow(from, @kind, to) { return none }
-
-  // The earlier areas are left open, in case "Contents" was a word of the title.
-  if @is_in_contents and to.area is :physical | :series | :notes { return none }
-
+  if not order.can_follow(from, @kind, to) or @note_mark.would_cut_contents(to) { return none }
   (try @likeness(from, to)) + sequence_points(from, @kind, to) - @costs.cut
 }
