@@ -1,7 +1,9 @@
 // Looks at the words after a mark for signs of which field would start there.
-import ./cards { Card, Kind, Mark }
+import ./cards { Card, Kind }
+import ./dates
+import ./phrases { phrase, starts_with_entry }
 import ./vocabulary
-import ./words { Word, is_dash }
+import ./words { Word }
 
 pub type Clue =
   | lowercase
@@ -19,37 +21,6 @@ pub type Clue =
   | parenthesis
   | note
   | isbn
-
-// A field shows what it is in its first few words. Looking no further keeps the time for a card
-// in proportion to its length.
-const lookahead = 8
-
-// The first words after a mark, up to the next mark that isn't inside the phrase.
-fn phrase_where(card: Card, mark: Size, is_inside: fn(Mark) -> Bool) -> [Word] {
-  start = card.marks[mark].next_word
-  end = min(start + lookahead, card.words.size)
-  for later in card.marks[mark + 1..] {
-    if later.next_word >= end { break }
-    if not is_inside(later) { return card.words[start..later.next_word] }
-  }
-
-  card.words[start..end]
-}
-
-fn phrase(card: Card, mark: Size, across: [Kind]) -> [Word] {
-  phrase_where(card, mark, later => across.has(later.kind))
-}
-
-fn starts_with_entry(phrase: [Word], entries: Set<Text>) -> Bool {
-  var key = ""
-  for word in phrase.first_items(3) {
-    key.add(word.key)
-    if entries.has(key) { return true }
-    key.push('_')
-  }
-
-  false
-}
 
 fn name_clue(phrase: [Word]) -> Clue? {
   if phrase[0].is_in(vocabulary.roles) { return :role }
@@ -71,115 +42,11 @@ fn edition_clue(phrase: [Word]) -> Clue? {
   if is_certain and phrase[0].key != "and" { :edition } else { :possible_edition }
 }
 
-const roman_digits = ascii_set("ivxlcdm")
-
-fn is_roman(word: Word) -> Bool {
-  not word.key.is_empty() and word.key.bytes.all(byte => roman_digits.has(byte))
-}
-
-fn is_roman_year(word: Word) -> Bool {
-  is_roman(word) and word.key.size > 2 and word.key.first_bytes(2) is "md" | "mc" | "mm"
-}
-
-// A year can have a letter before it, for its copyright.
-fn number_in_date(word: Word) -> Int? {
-  word.key.trim_prefix("c").trim_prefix("p").parse_digits(10)
-}
-
-// Accepts 1987, c1987, 198-, 19-- and MDCCLX.
-pub fn is_year(chars: [Char], word: Word) -> Bool {
-  if is_roman_year(word) { return true }
-  number = number_in_date(word) else return false
-  is_unfinished = chars.get(word.end) is some(next) and is_dash(next)
-  1400 <= number < 2200 or (is_unfinished and (14 <= number < 22 or 140 <= number < 220))
-}
-
-const digits = ascii_set("0123456789")
-
-// What follows the digits of a number, as in "5th" and "300p".
-fn number_suffix(word: Word) -> Str? {
-  if word.shape is :number { word.key.trim_start_chars(digits) } else { none }
-}
-
-fn is_day(word: Word) -> Bool {
-  suffix = number_suffix(word) else return false
-  suffix is "" | "st" | "nd" | "rd" | "th" and word.key.size - suffix.size <= 2
-}
-
-// Whether these words can be all of a date that comes before its year, like "Sept. 5" or "cop."
-fn can_lead_to_year(lead: [Word]) -> Bool {
-  rest = match lead {
-    [.., d, l] if d.key == "d" and l.key == "l" => lead[..lead.size - 2]
-    [.., misprint, i, e]
-      if number_in_date(misprint) is not none and i.key == "i" and e.key == "e" =>
-        lead[..lead.size - 3]
-    else => lead
-  }
-
-  has_month = rest.any(word => word.is_in(words.months))
-  rest.all(word => {
-    word.key.is_empty()
-      or word.is_in(vocabulary.before_year)
-      or word.is_in(vocabulary.year_prefixes)
-      or (has_month and is_day(word))
-  })
-}
-
-// Whether a date can have this mark before its year, as in "cop. 1984" and "Sept. 5-6, 1906".
-pub fn can_be_before_year(card: Card, mark: Mark) -> Bool {
-  previous = card.words[mark.next_word - 1]
-  match mark.kind {
-    :abbreviation => true
-    :period => previous.is_in(vocabulary.year_prefixes)
-    :hyphen => is_day(previous)
-    :comma => is_day(previous) or previous.is_in(words.months) or previous.key == "e"
-    else => false
-  }
-}
-
-fn is_date(card: Card, mark: Size) -> Bool {
-  phrase = phrase_where(card, mark, later => can_be_before_year(card, later))
-  if starts_with_entry(phrase, vocabulary.no_date) { return true }
-  at = phrase.find_where(word => is_year(card.chars, word)) else return false
-
-  // "1540 Broadway" is an address, and "1540 p." is a long book.
-  if phrase.get(at + 1) is some(next)
-      and (next.shape is :capitalized or next.is_in(vocabulary.units)) {
-    return false
-  }
-
-  can_lead_to_year(phrase[..at])
-}
-
-fn can_be_in_date(word: Word) -> Bool {
-  word.key.is_empty()
-    or number_in_date(word) is not none
-    or is_roman_year(word)
-    or word.is_in(vocabulary.before_year)
-    or word.is_in(vocabulary.in_date)
-}
-
-// Whether this is a date and nothing else, and doesn't stop short of a year, as "[ca.]" does.
-pub fn is_whole_date(chars: [Char]) -> Bool {
-  date = words.find(chars)
-  var from = 0
-  for at, word in date {
-    if not is_year(chars, word) { continue }
-    lead = date[from..at]
-    if not (lead.all(can_be_in_date) or can_lead_to_year(lead)) { return false }
-    from = at + 1
-  }
-
-  stops_short =
-    date.last() is some(last) and (last.is_in(vocabulary.before_year) or last.key == "e")
-  date[from..].all(can_be_in_date) and not stops_short
-}
-
 fn is_extent(phrase: [Word]) -> Bool {
   // The "v" of "3 v." is a unit, but that of "v, 30 p." is a number.
   for at, word in phrase {
     if (at > 0 and word.is_in(vocabulary.units)) or is_number_with_unit(word) { return true }
-    if word.shape is not :number and not is_roman(word) { break }
+    if word.shape is not :number and not word.is_roman() { break }
   }
 
   false
@@ -187,7 +54,7 @@ fn is_extent(phrase: [Word]) -> Bool {
 
 // Accepts the "300p" of a typist who dropped the space.
 fn is_number_with_unit(word: Word) -> Bool {
-  number_suffix(word) is some(unit) and vocabulary.units.has(unit)
+  word.number_suffix() is some(unit) and vocabulary.units.has(unit)
 }
 
 // Whether words in parentheses count pages, as "(xii, [4], 300 p.)" and "(p. 301-600)" do.
@@ -195,7 +62,7 @@ fn is_page_count(phrase: [Word]) -> Bool {
   at = phrase.find_where(word => word.is_in(vocabulary.units) or is_number_with_unit(word))
     else return false
   count = phrase[..at]
-  are_numbers = count.all(word => word.shape is :number or is_roman(word) or word.key is "" | "ca")
+  are_numbers = count.all(word => word.shape is :number or word.is_roman() or word.key is "" | "ca")
 
   // "(Vivid pages)" and "(Pages from history)" are names.
   is_name = phrase[0].shape is :capitalized and not count.any(word => word.shape is :number)
@@ -230,7 +97,7 @@ pub fn after(card: Card, mark: Size) -> List<Clue> {
     clues.push(:place)
   }
 
-  if is_date(card, mark) { clues.push(:year) }
+  if dates.can_start_after(card, mark) { clues.push(:year) }
 
   opens_parenthesis = card.chars[first.start] == '('
   counts_pages =

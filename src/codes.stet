@@ -1,7 +1,7 @@
 // Finds the marks that are inside a number, a short code or a run of initials, and so are seldom
 // separators.
 import ./cards { Card, Mark }
-import ./clues
+import ./dates
 import ./vocabulary
 import ./words { Word }
 
@@ -15,23 +15,13 @@ fn starts_phrase(card: Card, at: Size) -> Bool {
     and card.chars[word.end..next.start].all(char => char is ' ' | '[')
 }
 
-// Whether the word with this index is a year, or the "45" of "1939-45".
-fn ends_year(card: Card, at: Size) -> Bool {
-  word = card.words[at]
-  clues.is_year(card.chars, word)
-    or (card.words.get(at - 1) is some(first)
-      and clues.is_year(card.chars, first)
-      and first.key.size >= 4  // The "16-" of "John 3:16-4:2" looks like an unfinished year.
-      and card.chars[first.end..word.start].all(words.is_short_dash))
-}
-
 // Whether the mark is inside something like "3:10", "1984/85" or "TCP/IP".
 pub fn is_in_code(card: Card, mark: Mark) -> Bool {
   if mark.spacing is not :neither or mark.kind is not :colon | :slash | :equals { return false }
 
   // "JFK:A life" and "Europe since 1945:50 years of change" only look like codes.
   if mark.kind is :colon
-      and (starts_phrase(card, mark.next_word) or ends_year(card, mark.next_word - 1)) {
+      and (starts_phrase(card, mark.next_word) or dates.ends_year(card, mark.next_word - 1)) {
     return false
   }
 

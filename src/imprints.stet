@@ -2,7 +2,7 @@
 // one is the sign of two cards with no blank line between them. This ignores how the card was
 // divided, since a division has to pass one of the two off as something else.
 import ./cards { Card }
-import ./clues
+import ./dates
 import ./order
 import ./scoring { Junction }
 
@@ -22,7 +22,7 @@ pub fn count(card: Card, junctions: [Junction]) -> Int {
     // The clue leaves out a year that runs on into a capital, as it does into the next card's
     // title.
     is_before_date = mark.kind is :comma
-      and (ahead.has(:year) or clues.is_year(card.chars, card.words[mark.next_word]))
+      and (ahead.has(:year) or dates.is_year(card.chars, card.words[mark.next_word]))
 
     if ahead.has(:note) {
       stretch = :wording

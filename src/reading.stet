@@ -1,6 +1,6 @@
 // Reads one card: finds its best division, any that come close, and any reasons to doubt it.
 import ./cards { Card }
-import ./clues
+import ./dates
 import ./fields { Field }
 import ./guesses { bracketing, brackets_pair_up }
 import ./imprints
@@ -67,7 +67,7 @@ fn cuts_before_a_dash(card: Card, choices: [Choice]) -> Bool {
 
 fn has_odd_date(card: Card, choices: [Choice], found: [Field]) -> Bool {
   at = found.find_where(field => field.slot is :date) else return false
-  if not clues.is_whole_date(found[at].chars) { return true }
+  if dates.is_badly_worded(found[at].chars) { return true }
 
   // Each field but the last ends at a cut.
   cuts = List.filled_by(choices.size, mark => mark).filter(mark => choices[mark] is :cut(_))

@@ -7,6 +7,7 @@ import ./cards { Card, Kind, Mark, Spacing }
 import ./clues { Clue }
 import ./codes
 import ./contents_notes
+import ./dates
 import ./nesting
 import ./order { Slot }
 import ./sizes
@@ -103,7 +104,7 @@ pub type Junction {
   costs: Costs,
   pub readonly clues: List<Clue>,
   is_in_aside: Bool,
-  can_be_before_year: Bool,
+  fits_date_lead_in: Bool,
   note_mark: NoteMark,
 }
 
@@ -138,7 +139,7 @@ pub fn junctions(card: Card) -> List<Junction> {
       costs: costs_of(card, mark, has_spaced_colon),
       clues: replace(edit found[at], []),
       is_in_aside: mark.is_in_aside,
-      can_be_before_year: clues.can_be_before_year(card, mark),
+      fits_date_lead_in: dates.fits_lead_in(card, mark),
       note_mark: for_notes[at],
     }
   })
@@ -147,7 +148,7 @@ pub fn junctions(card: Card) -> List<Junction> {
 // These are never above 0, and are below it if the mark looks like a separator.
 pub fn Junction.keep_points(self, slot: Slot) -> Int {
   if @is_in_aside or is_usual_in(slot, @kind) { return 0 }
-  if slot is :date and @can_be_before_year { return 0 }
+  if slot is :date and @fits_date_lead_in { return 0 }
   if @note_mark.kept_dash_points(slot) is some(points) { return points }
   -Int(@costs.keep) - Int(odd_mark_cost(slot, @kind, @clues.has(:year)))
 }

@@ -52,6 +52,16 @@ pub const before_year =
 // These are abbreviations before a year, and can be ordinary words elsewhere: "The good cop".
 pub const year_prefixes = vocabulary("cop impr pref")
 
+// The initials of "depósito legal", as in "D.L. 1975". Each entry has to be two words.
+pub const legal_deposit = vocabulary("d_l")
+
+// What comes between a misprinted year and the right one, as in "1096 [i.e. 1906]". Each entry has
+// to be two words.
+pub const corrections = vocabulary("i_e")
+
+pub const correction_ends =
+  Set.of(corrections.map(entry => "{entry.cut('_').1 else panic("it's two words")}"))
+
 // The other words that a date can have, as in "1987 [i.e. 1988]" and "n.d."
 pub const in_date = vocabulary("i e or and to printing n d s a date of publication identified")
 

@@ -98,6 +98,19 @@ pub fn Word.is_single_letter(self) -> Bool {
   @shape is :capitalized | :lowercase and @key.char_count() == 1
 }
 
+const roman_digits = ascii_set("ivxlcdm")
+
+pub fn Word.is_roman(self) -> Bool {
+  not @key.is_empty() and @key.bytes.all(byte => roman_digits.has(byte))
+}
+
+const digits = ascii_set("0123456789")
+
+// What follows the digits of a number, as in "5th" and "300p".
+pub fn Word.number_suffix(self) -> Str? {
+  if @shape is :number { @key.trim_start_chars(digits) } else { none }
+}
+
 const short_months = vocabulary("jan feb mar apr jun jul aug sep sept oct nov dec")
 
 pub const months = short_months.union(vocabulary("""
