@@ -2,7 +2,7 @@
 // "Sept. 5," of "Sept. 5, 1906" or the "cop." of "cop. 1984".
 //
 // Before a card is divided, `can_start_after` and `fits_lead_in` help to score its marks.
-// Afterwards, `is_badly_worded` checks the field that became the date.
+// Afterwards, `DateField.is_odd` looks for faults in the field that became the date.
 import ./cards { Card, Mark }
 import ./phrases
 import ./vocabulary
@@ -126,8 +126,29 @@ fn stops_short(date: [Word]) -> Bool {
   date.last() is some(last) and (last.is_in(vocabulary.before_year) or ends_correction(last))
 }
 
-// Whether a field that was labeled as the date has more than a date in it, or less.
-pub fn is_badly_worded(chars: [Char]) -> Bool {
-  date = words.find(chars)
-  has_other_words(chars, date) or stops_short(date)
+// The field that a division labels as the date, and what's on each side of it.
+pub data DateField {
+  publisher: [Char]?,  // This is the field before, if that's a publisher.
+  opening: Mark,
+  chars: [Char],
+  closing: Mark?,  // There's none if the date ends the card.
+}
+
+// The mark after the date may have taken the dashes of an unfinished year: "198- 3 v."
+fn DateField.may_have_lost_dashes(self, card: Card) -> Bool {
+  @closing is some(mark) and card.may_shorten_year(mark)
+}
+
+// The publisher's comma may be where the date really starts: "Minuit, dép. lég. 1984".
+fn DateField.may_start_in_publisher(self) -> Bool {
+  @publisher is some(name) and name.has(',') and @opening.kind is not :comma
+}
+
+// Whether the field has more than the date in it, or may have less.
+pub fn DateField.is_odd(self, card: Card) -> Bool {
+  date = words.find(@chars)
+  has_other_words(@chars, date)
+    or stops_short(date)
+    or @may_have_lost_dashes(card)
+    or @may_start_in_publisher()
 }

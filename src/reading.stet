@@ -1,6 +1,6 @@
 // Reads one card: finds its best division, any that come close, and any reasons to doubt it.
 import ./cards { Card }
-import ./dates
+import ./dates { DateField }
 import ./fields { Field }
 import ./guesses { bracketing, brackets_pair_up }
 import ./imprints
@@ -65,19 +65,17 @@ fn cuts_before_a_dash(card: Card, choices: [Choice]) -> Bool {
   false
 }
 
-fn has_odd_date(card: Card, choices: [Choice], found: [Field]) -> Bool {
-  at = found.find_where(field => field.slot is :date) else return false
-  if dates.is_badly_worded(found[at].chars) { return true }
-
-  // Each field but the last ends at a cut.
-  cuts = List.filled_by(choices.size, mark => mark).filter(mark => choices[mark] is :cut(_))
-  if cuts.get(at) is some(mark) and card.may_shorten_year(card.marks[mark]) { return true }
-
-  // The publisher's comma may be where the date really starts: "Minuit, dép. lég. 1984".
-  found.get(at - 1) is some(previous)
-    and previous.slot is :publisher
-    and previous.chars.has(',')
-    and card.marks[cuts[at - 1]].kind is not :comma
+// `found` are the fields that these choices make. A date is never the first, and there's only one.
+fn date_field(card: Card, choices: [Choice], found: [Field]) -> DateField? {
+  at = try found.find_where(field => field.slot is :date)
+  opening = choices.find(:cut(:date)) else panic("a date starts at a cut")
+  marks_inside = choices[opening + 1..].find_where(choice => choice is :cut(_))
+  DateField {
+    publisher: if found[at - 1].slot is :publisher { found[at - 1].chars[..] } else { none },
+    opening: card.marks[opening],
+    chars: found[at].chars,
+    closing: marks_inside.map(count => card.marks[opening + 1 + count]),
+  }
 }
 
 fn has_stray_bracket(card: Card) -> Bool {
@@ -114,7 +112,7 @@ fn doubts_about(
     :stray_bracket => has_stray_bracket(card)
     :no_publisher => not best.has(:publisher)
     :no_date => not best.has(:date)
-    :odd_date => has_odd_date(card, choices, best.fields)
+    :odd_date => date_field(card, choices, best.fields) is some(date) and date.is_odd(card)
     :second_card => imprints.count(card, junctions) > 1
     :wide_mark => has_wide_mark(card)
   })
