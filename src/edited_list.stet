@@ -1,9 +1,9 @@
 // Reads the decisions out of a doubtful list that a reviewer has edited. Every line has to make
 // sense, since one that was skipped might have been meant as a decision.
-import ./decisions { Decision, Refusal }
+import ./decisions { Decision, Decisions, Refusal }
 import ./fields { Field }
 import ./order { Slot }
-import ./paragraphs
+import ./paragraphs { NotUtf8 }
 import ./report { is_number, printable }
 
 fn is_chosen(line: Str) -> Bool { line.equals_no_case_ascii("chosen") }
@@ -56,7 +56,7 @@ fn read_field(source: Str, line: Str) -> Field {
 // A decision whose fields are still being read.
 data Draft { source: Text, card: Text, fields: List<Field> = [] }
 
-pub fn decisions_in(name: Str, contents: [u8]) -> List<Decision> {
+fn decisions_in(name: Str, contents: [u8]) -> List<Decision> {
   var lines = paragraphs.lines(contents).map(line => printable(line))
   lines.push("")  // This ends the last entry.
 
@@ -83,4 +83,20 @@ pub fn decisions_in(name: Str, contents: [u8]) -> List<Decision> {
   }
 
   found
+}
+
+// Why a list can't be used. The message starts with its file and line.
+pub data Mistake { message: Text }
+
+pub fn add_decisions(edit decided: Decisions, name: Str, contents: [u8]) {
+  {
+    for decision in decisions_in(name, contents) { decided.add(decision) }
+  } catch e {
+    message = match e {
+      NotUtf8(bad) => bad.message(name)
+      Refusal(bad) => "{bad.source}: {bad.reason}"
+    }
+
+    fail Mistake { message }
+  }
 }

@@ -5,8 +5,8 @@ import cli
 import io
 import system
 import ./batch { Batch }
-import ./decisions { Decisions, Refusal }
-import ./edited_list
+import ./decisions { Decisions }
+import ./edited_list { Mistake }
 import ./paragraphs { NotUtf8 }
 import ./reading
 
@@ -26,45 +26,27 @@ Options is cli.Cli {
   divisions as "--divisions N"
 }
 
-data Failure { exit_code: u8, message: Text }
-
-const bad_input = 2
-const lost_output = 3
+// Why a run stops. An `io.Error` that gets as far as `main` counts as bad input too.
+type Failure = bad_input(Text) | lost_output(Text)
 
 // The doubtful list is the only file that's ever written.
 claim never uses files except [files.read, io.save_or_print]
 claim never uses io.save_or_print except [run]
 
-fn read_input(path: Path?) -> List<u8> {
-  io.reader_or_stdin(path).read_all() catch e {
-    fail Failure { exit_code: bad_input, message: "{e}" }
-  }
-}
-
-fn not_utf8(name: Str, line: Int) -> Failure {
-  Failure { exit_code: bad_input, message: "{name}:{line}: the text isn't UTF-8" }
-}
+fn read_input(path: Path?) -> List<u8> { io.reader_or_stdin(path).read_all() }
 
 fn add_input(edit cards: Batch, name: Str, path: Path?) {
-  contents = read_input(path)
-  cards.add_file(name, contents) catch NotUtf8(e) { fail not_utf8(name, e.line) }
-}
-
-fn add_decisions(edit decided: Decisions, name: Str, contents: [u8]) {
-  {
-    for decision in edited_list.decisions_in(name, contents) { decided.add(decision) }
-  } catch e {
-    fail match e {
-      NotUtf8(bad) => not_utf8(name, bad.line)
-      Refusal(bad) => Failure { exit_code: bad_input, message: "{bad.source}: {bad.reason}" }
-    }
+  cards.add_file(name, read_input(path)) catch NotUtf8(e) {
+    fail Failure.bad_input(e.message(name))
   }
 }
 
 fn read_decisions(files: [cli.File]) -> Decisions {
   var decided = Decisions()
   for file in files {
-    add_decisions(edit decided, file.text(), read_input(file.path()))
+    edited_list.add_decisions(edit decided, file.text(), read_input(file.path())) catch Mistake(e) {
+      fail Failure.bad_input(e.message)
+    }
   }
 
   decided
@@ -122,7 +104,7 @@ fn sign_of_work(path: Path) -> Text? {
 
   // A line that makes no sense may have been meant as a decision.
   var decided = Decisions()
-  add_decisions(edit decided, "{path}", contents) catch mistake {
+  edited_list.add_decisions(edit decided, "{path}", contents) catch mistake {
     return "has an edit that --decisions would refuse: {mistake.message}"
   }
 
@@ -131,30 +113,24 @@ fn sign_of_work(path: Path) -> Text? {
 
 inline fn check_replaceable(review: Path?) {
   path = review else return
-  reason = {
-    if can_take_list(path) {
-      sign_of_work(path) else return
-    } else {
-      "isn't an earlier list of doubtful cards"
-    }
-  } catch e {
-    fail Failure { exit_code: bad_input, message: "{e}" }
+  reason = if can_take_list(path) {
+    sign_of_work(path) else return
+  } else {
+    "isn't an earlier list of doubtful cards"
   }
 
-  fail Failure { exit_code: bad_input, message: "--review won't replace {path}, which {reason}" }
+  fail Failure.bad_input("--review won't replace {path}, which {reason}")
 }
 
 // Refuses an output that would change an input. Returns where to save the doubtful list, or none if
 // it's to be printed.
 inline fn check_outputs(options: Options) -> Path? {
   if prints_to_file() and is_an_input(standard_output(), options) {
-    fail Failure { exit_code: bad_input, message: "standard output goes to one of the inputs" }
+    fail Failure.bad_input("standard output goes to one of the inputs")
   }
 
   review = try options.review?.path()
-  if is_an_input(review, options) {
-    fail Failure { exit_code: bad_input, message: "--review names one of the inputs" }
-  }
+  if is_an_input(review, options) { fail Failure.bad_input("--review names one of the inputs") }
 
   // Saving the list there would replace the file that the records are about to go to.
   if io.is_same_file(review, standard_output()) { none } else { review }
@@ -210,10 +186,7 @@ fn run(options: Options) {
     }
   }
 
-  review = check_outputs(options) catch io.Error(e) {
-    fail Failure { exit_code: bad_input, message: "{e}" }
-  }
-
+  review = check_outputs(options)
   check_replaceable(review)
 
   decided = read_decisions(options.decisions)
@@ -226,15 +199,21 @@ fn run(options: Options) {
     Log.line("{system.unquoted_line(source)}: no card matches this decision")
   }
 
-  write(cards, review) catch e {
-    fail Failure { exit_code: lost_output, message: "the output is incomplete: {e}" }
-  }
+  write(cards, review) catch e { fail Failure.lost_output("the output is incomplete: {e}") }
+}
+
+fn stop(exit_code: u8, message: Str) -> u8 {
+  io.report(exit_code, "cardreader: {system.unquoted_line(message)}")
 }
 
 fn main() -> u8 {
   options = cli.read<Options>("cardreader") catch e { return cli.report(e) }
-  run(options) catch failure {
-    return io.report(failure.exit_code, "cardreader: {system.unquoted_line(failure.message)}")
+  run(options) catch e {
+    return match e {
+      io.Error(reason) => stop(2, "{reason}")
+      Failure(:bad_input(message)) => stop(2, message)
+      Failure(:lost_output(message)) => stop(3, message)
+    }
   }
 
   0

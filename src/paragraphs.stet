@@ -8,6 +8,8 @@ pub data Paragraph {
 
 pub data NotUtf8 { line: Int }
 
+pub fn NotUtf8.message(self, file: Str) -> Text { "{file}:{@line}: the text isn't UTF-8" }
+
 const byte_order_mark = "\u{feff}"
 
 // Returns each line with one space between its words, and none at its ends.
