@@ -96,8 +96,3 @@ pub fn Batch.review_list(self) -> Text {
     :json => @reviews
   }
 }
-
-// Whether this is the first line of a doubtful list, in either format.
-pub fn starts_review_list(line: [u8]) -> Bool {
-  line.utf8() is some(text) and (report.is_review_heading(text) or json_report.is_review(text))
-}

@@ -6,19 +6,7 @@ import ./order { Slot }
 import ./paragraphs { NotUtf8 }
 import ./report { is_number, printable }
 
-fn is_chosen(line: Str) -> Bool { line.equals_no_case_ascii("chosen") }
-
-// A list that was saved in another encoding still has the reviewer's work in it.
-pub fn has_chosen_line(contents: [u8]) -> Bool {
-  lines = paragraphs.lines(contents.utf8_lossy().bytes) catch _ { panic("it was made UTF-8") }
-  lines.any(line => is_chosen(line))
-}
-
-// Whether this is a list in its text form, even if a later line isn't UTF-8.
-pub fn starts_with_heading(contents: [u8]) -> Bool {
-  first = paragraphs.lines(contents.cut('\n').0) catch _ { return false }
-  report.is_review_heading(first[0])
-}
+pub fn is_chosen(line: Str) -> Bool { line.equals_no_case_ascii("chosen") }
 
 fn is_division_heading(line: Str) -> Bool {
   rest = line.strip_prefix("division ") else return false

@@ -9,6 +9,7 @@ import ./decisions { Decisions }
 import ./edited_list { Mistake }
 import ./paragraphs { NotUtf8 }
 import ./reading
+import ./replacing
 
 // Divides typed catalog cards into labeled fields, and lists the doubtful ones.
 data Options {
@@ -80,51 +81,22 @@ fn is_one_of(output: Path, files: [cli.File]) -> Bool {
   false
 }
 
-inline fn is_an_input(output: Path, options: Options) -> Bool {
+fn is_an_input(output: Path, options: Options) -> Bool {
   is_one_of(output, options.files)
     or is_one_of(output, options.decisions)
     or (options.files.is_empty() and io.is_same_file(output, standard_input()))
 }
 
-// Whether saving the list here would lose nothing but an earlier list.
-fn can_take_list(path: Path) -> Bool {
-  if io.stat(path)?.kind != :file { return true }  // Reading a pipe or a terminal would block.
-
-  var file = io.reader(path)
-  file.fill(1) == 0 or (file.read_line() is some(line) and batch.starts_review_list(line))
-}
-
-// Says what shows that a reviewer has worked on this list, or returns none if nothing does.
-fn sign_of_work(path: Path) -> Text? {
-  if io.stat(path)?.kind != :file { return none }
-
-  contents = io.read(path)
-  if edited_list.has_chosen_line(contents) { return "has a reviewer's decisions in it" }
-  if not edited_list.starts_with_heading(contents) { return none }
-
-  // A line that makes no sense may have been meant as a decision.
-  var decided = Decisions()
-  edited_list.add_decisions(edit decided, "{path}", contents) catch mistake {
-    return "has an edit that --decisions would refuse: {mistake.message}"
-  }
-
-  none
-}
-
-inline fn check_replaceable(review: Path?) {
+fn check_replaceable(review: Path?) {
   path = review else return
-  reason = if can_take_list(path) {
-    sign_of_work(path) else return
-  } else {
-    "isn't an earlier list of doubtful cards"
+  if replacing.reason_to_keep(path) is some(reason) {
+    fail Failure.bad_input("--review won't replace {path}, which {reason}")
   }
-
-  fail Failure.bad_input("--review won't replace {path}, which {reason}")
 }
 
 // Refuses an output that would change an input. Returns where to save the doubtful list, or none if
 // it's to be printed.
-inline fn check_outputs(options: Options) -> Path? {
+fn check_outputs(options: Options) -> Path? {
   if prints_to_file() and is_an_input(standard_output(), options) {
     fail Failure.bad_input("standard output goes to one of the inputs")
   }
@@ -152,14 +124,10 @@ fn run(options: Options) {
     out is some(path) and io.is_same_file(path, standard_output()) returned false
   }
 
-  // Nor over any file that, when it was last looked at, held something other than a list.
+  // Nor over a file that, when it was last looked at, held anything but a list that nobody had
+  // worked on. The claim of `reason_to_keep` says what it looks at.
   claim before io.save_or_print(out, _) {
-    out is some(path) and last can_take_list(path) returned true
-  }
-
-  // Nor over a list that, when it was last looked at, had a decision or a mistaken edit in it.
-  claim before io.save_or_print(out, _) {
-    out is some(path) and last sign_of_work(path) returned none
+    out is some(path) and last replacing.reason_to_keep(path) returned none
   }
 
   // And the records are never printed into a file that the libraries sent.
