@@ -1,21 +1,20 @@
 // These tests run the real main on a simulated machine.
 import server/scenarios {
-  CommandResult, check_all_or_nothing, main_host, read_file, read_file_bytes, run_command,
-  start_command, write_file,
+  CommandResult, check_all_or_nothing, read_file, run_command, start_command, write_file,
 }
 import json { Json }
 import unicode
 import ./printout { Line, Record, Review, spelled_out }
 import ./samples { Joint, Phrase, are_alike, card_text, words_and_guesses }
 
-const emma = "Emma/Jane Austen.--\n[London:Dent],1906.\n"
-const victor = "\n\nVictor/Victoria. — London:Dent, 1982.\n"
+pub const emma = "Emma/Jane Austen.--\n[London:Dent],1906.\n"
+pub const victor = "\n\nVictor/Victoria. — London:Dent, 1982.\n"
 
 pub fn with_tool(scene: fn()) {
   scenarios.run(main, autostart: false, files: [("a", emma), ("b", victor)], scene)
 }
 
-const records = """
+pub const records = """
   a:1
     title: Emma
     contributor: Jane Austen
@@ -32,7 +31,7 @@ const records = """
 
   """
 
-const review_list = """
+pub const review_list = """
   Doubtful cards: 1 of 2
 
   b:3
@@ -88,31 +87,6 @@ test "--review saves the doubtful cards" with scenarios {
     expect run_command("a x --review list").exit_code == 2
     expect read_file("list") == review_list
     expect run_command("a --review nowhere/list").exit_code == 3
-  })
-}
-
-test "--review never replaces an input" with scenarios {
-  with_tool(() => {
-    expect run_command("a b --review ./b")
-      == CommandResult { exit_code: 2, stderr: "cardreader: --review names one of the inputs\n" }
-    expect read_file("b") == victor
-
-    write_file("list", each("", review_list))
-    expect run_command("a list --review list").stderr.contains("one of the inputs")
-  })
-}
-
-fn refusal(name: Str) -> CommandResult {
-  message = "--review won't replace {name}, which isn't an earlier list of doubtful cards"
-  CommandResult { exit_code: 2, stderr: "cardreader: {message}\n" }
-}
-
-test "--review never replaces cards that are piped in, or that it takes for its list"
-    with scenarios {
-  with_tool(() => {
-    expect run_command("--review a b") == refusal("a")
-    expect run_command("--review a", input: emma) == refusal("a")
-    expect read_file("a") == emma
   })
 }
 
@@ -343,253 +317,9 @@ test "any one doubt is enough to put a card on the list" with scenarios {
   })
 }
 
-// Tries to save each form of the list over these contents, with and without piping them in.
-fn expect_not_replaced(contents: [u8]) {
-  write_file("kept", contents)
-  for options in ["--review kept", "--json --review kept"] {
-    expect run_command("{options} a") == refusal("kept")
-    expect run_command(options, input: contents.utf8_lossy()) == refusal("kept")
-  }
-
-  expect read_file_bytes("kept") == copy contents
-}
-
-// Saves each form of the list over these contents, which should be like saving it to a new file.
-fn expect_replaced(contents: [u8]) {
-  for at, options in ["a b", "a b --json"] {
-    write_file("list", contents)
-    expect run_command("{options} --review list") == run_command("{options} --review new{at}")
-    expect read_file("list") == read_file("new{at}")
-  }
-}
-
-test "--review replaces no drawn card or record, and any list of them" (
-  first: Phrase,
-  rest: List<(Joint, Phrase)>,
-) with scenarios {
-  card = card_text(first, rest)
-  with_tool(() => {
-    expect_not_replaced(card.bytes)
-    for options in ["--review earlier", "--json --review earlier"] {
-      expect_not_replaced(run_command(options, input: card).stdout.bytes)
-      expect_replaced(read_file_bytes("earlier") else panic("it was just saved"))
-    }
-  })
-}
-
-test "a list can be replaced whatever text its cards have" (text: Text) with scenarios {
-  with_tool(() => {
-    for options in ["--review earlier", "--json --review earlier"] {
-      expect run_command(options, input: "Dune: Messiah {text}").exit_code == 0
-      expect_replaced(read_file_bytes("earlier") else panic("it was just saved"))
-    }
-  })
-}
-
-test "--review replaces an empty file, or one whose first line is a list's" with scenarios {
-  contents = each(
-    "",
-    "Doubtful cards: 0 of 0",
-    "Doubtful cards: 12 of 345\r\n\r\nnote: Checked by Ann\r\n",
-    "\u{feff}Doubtful cards: 1 of 2\n",
-    "Doubtful cards: 1 of 99999999999999999999999\n",
-    `{"type":"review"}`,
-    ` { "line": 1, "type": "review" }` + "\r\nChecked by Ann\r\n",
-  )
-
-  with_tool(() => expect_replaced(contents.bytes))
-}
-
-test "it replaces nothing that only resembles a list" with scenarios {
-  contents = each(
-    "\n",
-    "\u{feff}",
-    "\n{emma}",
-    "\n{review_list}",
-    records + review_list,
-    "Doubtful cards: a history / by Ann Lee",
-    "Doubtful cards: 1 of 2 / by Ann Lee",
-    "Doubtful cards: 1 of 2 of 3",
-    "Doubtful cards: one of 2",
-    "Doubtful cards: 1 of ",
-    "Doubtful cards:  of 2",
-    "Doubtful cards: 12",
-    `{"type":"review"} / by Ann Lee`,
-    `{"type":"review"`,
-    `{"type":"reviews"}`,
-    `{"type":["review"]}`,
-    `{"card":{"type":"review"}}`,
-    `[{"type":"review"}]`,
-    `"review"`,
-  )
-
-  with_tool(() => expect_not_replaced(contents.bytes))
-}
-
-test "nor cards that aren't UTF-8" with scenarios {
-  with_tool(() => expect_not_replaced(concat(["Bront", [u8(0xeb)]])))
-}
-
-test "nor a file that it can't read" with scenarios {
-  with_tool(() => {
-    main_host().edit_disk(disk => { disk.fixed_mode = 0o200 })  // New files can only be written.
-    write_file("list", review_list)
-    expect run_command("--review list", input: emma)
-      == CommandResult { exit_code: 2, stderr: "cardreader: \"list\": access is denied\n" }
-    expect read_file("list") == review_list
-  })
-}
-
-test "nor cards that reach the file while they're piped in, as through tee" with scenarios {
-  with_tool(() => {
-    process = start_command("--review copy")
-    process.type_text(emma)
-    expect process.wait_for_exit(1s) is none
-    write_file("copy", emma)
-    process.close_input()
-    expect process.wait_for_exit(1m) == 2 and process.stdout() == ""
-    expect read_file("copy") == emma
-  })
-}
-
-test "the refusal doesn't wait for cards to be typed" with scenarios {
-  with_tool(() => expect start_command("--review a").wait_for_exit(1m) == 2)
-}
-
-const keeps_decisions = CommandResult {
-  exit_code: 2,
-  stderr: "cardreader: --review won't replace list, which has a reviewer's decisions in it\n",
-}
-
-fn expect_decisions_kept(contents: [u8]) {
-  write_file("list", contents)
-  for options in ["", "--json"] {
-    expect run_command("a b --review list {options}") == keeps_decisions
-  }
-
-  expect read_file_bytes("list") == copy contents
-}
-
-test "--review never replaces a list with a `chosen` line, however that was typed" with scenarios {
-  list = review_list.replace("  division 2, score 15", each("chosen", "  CHOSEN", "\u{a0}Chosen\t"))
-  (heading, some(entries)) = list.cut('\n') else panic("it has a heading")
-  with_tool(() => {
-    for newline in ["\n", "\r\n", "\r"] {
-      expect_decisions_kept("{heading}\n{entries.replace("\n", newline)}".bytes)
-    }
-  })
-}
-
-test "nor if the decision is unfinished, or the list has other faults" with scenarios {
-  with_tool(() => {
-    expect_decisions_kept("{review_list}chosen".bytes)
-    expect_decisions_kept(concat([review_list, "Bront", [u8(0xeb)], "\nchosen\n"]))
-    expect_decisions_kept("\{\"type\":\"review\"}\nchosen\n".bytes)
-  })
-}
-
-test "nor if `chosen` was mistyped" with scenarios {
-  slip = each("* chosen", "chosen 2", "division 2, score 15 chosen", "choosen")
-  edited = review_list.replace("division 2, score 15", slip)
-  with_tool(() => {
-    write_file("list", edited)
-    output = run_command("a b --review list")
-    expect output.exit_code == 2 and output.stdout == "" and output.stderr.contains("list:12")
-    expect read_file("list") == edited
-  })
-}
-
-test "nor a text list with a remark in it, and the refusal gives the line" with scenarios {
-  edited = "{each("", "\u{feff}")}Doubtful cards: 12 of 345\r\n\r\nChecked by Ann\r\n"
-  with_tool(() => {
-    write_file("list", edited)
-    expect run_command("a b --review list") == CommandResult {
-      exit_code: 2,
-      stderr: "cardreader: --review won't replace list, which has an edit that --decisions would"
-        + " refuse: list:3: this line doesn't belong in a list of doubtful cards\n",
-    }
-
-    expect read_file("list") == edited
-  })
-}
-
-type Typed = chosen | field | other(Text) | latin1
-
-fn Typed.bytes(self) -> List<u8> {
-  match self {
-    :chosen => concat(["chosen"])
-    :field => concat(["title: Victor"])
-    :other(text) => concat([text])
-    :latin1 => concat([[u8(0xeb)]])
-  }
-}
-
-type LineEdit = prefix(Typed) | suffix(Typed) | overtype(Typed) | add_line(Typed)
-
-// The list with these edits, each on some line below its heading.
-fn edited_list_with(edits: [(u8, LineEdit)]) -> List<u8> {
-  var lines = review_list.lines().map(line => concat([line]))
-  for (pick, change) in edits {
-    at = 1 + Int(pick) % (lines.size - 1)
-    match change {
-      :prefix(typed) => lines[at] = typed.bytes() + lines[at]
-      :suffix(typed) => lines[at] = lines[at] + typed.bytes()
-      :overtype(typed) => lines[at] = typed.bytes()
-      :add_line(typed) => lines.insert(at, typed.bytes())
-    }
-  }
-
-  lines.join("\n")
-}
-
-// With no cards, --decisions is silent only if it accepts the file and finds no decision in it.
-test "however a list was edited, it's replaced only if --decisions finds nothing in it" (
-  edits: List<(u8, LineEdit)>,
-) with scenarios {
-  edited = edited_list_with(edits)
-  with_tool(() => {
-    write_file("list", edited)
-    if run_command("--decisions list", input: "").stderr == "" {
-      expect_replaced(edited)
-      return
-    }
-
-    for options in ["", "--json"] {
-      output = run_command("a b --review list {options}")
-      expect output.exit_code == 2 and output.stdout == ""
-      expect output.stderr.starts_with("cardreader: --review won't replace list, ")
-      expect read_file_bytes("list") == edited
-    }
-  })
-}
-
-test "nor if the reviewer saves it while the cards are being read" with scenarios {
-  with_tool(() => {
-    write_file("list", review_list)
-    process = start_command("--review list")
-    expect process.wait_for_exit(1s) is none
-    edited = review_list.replace("division 2, score 15", "chosen")
-    write_file("list", edited)
-    process.close_input()
-    expect process.wait_for_exit(1m) == 2 and process.stdout() == ""
-    expect read_file("list") == edited
-  })
-}
-
-test "a card or a file's name that looks like an edit is none" with scenarios {
-  card =
-    each("chosen", "* chosen", "chosen 2", "The chosen: Voyager", "card: a", "\u{feff}\u{feff}")
-  name = each("c", "chosen", "card:", "title:", "*")
-  with_tool(() => {
-    write_file("{name}", card)
-    expect run_command("{name} --review earlier").exit_code == 0
-    expect_replaced(read_file_bytes("earlier") else panic("it was just saved"))
-  })
-}
-
 const client = "Client/Server Computing.--New York:Wiley,1995.\n"
 
-const client_decision = """
+pub const client_decision = """
   card: Client/Server Computing.--New York:Wiley,1995.
   chosen
   title: Client/Server Computing
@@ -711,17 +441,6 @@ test "so does a decisions file that can't be read" with scenarios {
     expect_decisions_refused(concat(["\ncard: Bront", [u8(0xeb)]]), "e:2: the text isn't UTF-8")
     expect run_command("a --decisions x")
       == CommandResult { exit_code: 2, stderr: "cardreader: \"x\": no such file or folder\n" }
-  })
-}
-
-test "--review never replaces a decisions file, even one that decides nothing" with scenarios {
-  contents = each("", review_list, client_decision)
-  with_tool(() => {
-    write_file("d", "")
-    write_file("e", contents)
-    expect run_command("{each("", "a")} --decisions d --decisions e --review ./e")
-      == CommandResult { exit_code: 2, stderr: "cardreader: --review names one of the inputs\n" }
-    expect read_file("e") == contents
   })
 }
 
