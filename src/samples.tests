@@ -62,6 +62,11 @@ pub fn words_and_guesses(text: Str) -> List<(Text, Bool)> {
 // Whether two texts are the same, apart from their spaces and the dashes in these samples.
 pub fn are_alike(one: Str, other: Str) -> Bool { squeezed(one) == squeezed(other) }
 
+// Whether two texts are alike, and have the same words and guesses.
+pub fn is_same_book(one: Str, other: Str) -> Bool {
+  are_alike(one, other) and words_and_guesses(one) == words_and_guesses(other)
+}
+
 fn squeezed(text: Str) -> Text {
   var short = text.replace(" ", "").replace("—", "-")
   while short.contains("--") { short = short.replace("--", "-") }
