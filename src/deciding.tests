@@ -3,10 +3,9 @@
 import json
 import unicode
 import server/scenarios { CommandResult, read_file, run_command, write_file }
-import ./main {
-  DrawnCards, JsonLine, JsonRecord, client_decision, emma, review_list, with_tool, write_cards,
-}
-import ./samples { card_text, is_same_book }
+import ./main { client_decision, emma, review_list, with_tool, write_cards }
+import ./printing { JsonLine, JsonRecord }
+import ./samples { DrawnCards, card_text, is_same_book }
 
 const client = "Client/Server Computing.--New York:Wiley,1995.\n"
 

@@ -36,6 +36,8 @@ pub table Joint | text: Str {
   closing_colon | " :] "
 }
 
+pub type DrawnCards = List<(Phrase, List<(Joint, Phrase)>)> where it.size <= 4
+
 pub fn card_text(first: Phrase, rest: [(Joint, Phrase)]) -> Text {
   first.text + rest.map(((joint, phrase)) => joint.text + phrase.text).join("")
 }
