@@ -1,12 +1,5 @@
+import ./outcomes { Outcome, clear, doubts, emma, emma_fields, is_right_or_listed, outcome, shown }
 import ./samples { Joint, Phrase, card_text }
-
-fn shown(division: Division) -> Text {
-  division.fields.map(field => "{field.slot.label}: {field.text()}").join(" | ")
-}
-
-fn divisions(text: Str) -> List<Text> { read(text, 16).divisions.map(shown) }
-
-fn doubts(text: Str) -> List<Doubt> { read(text, 2).doubts }
 
 // Cards with every mark spaced, and the one division that each should get.
 const tidy_cards: List<(Text, Text)> = [
@@ -64,7 +57,7 @@ const tidy_cards: List<(Text, Text)> = [
 
 test "a tidy card has one clear division" {
   (card, expected) = tidy_cards[each(0..tidy_cards.size)]
-  expect divisions(card) == [expected]
+  expect outcome(card).divisions == [expected]
   expect doubts(card).is_empty()
 }
 
@@ -77,59 +70,62 @@ test "so does the same card with its spaces dropped" {
     .replace(" — ", each("—", "--", "-", " -"))
 
   // The marks inside a field stay as they were typed.
-  expect divisions(sloppy)[0].replace(" ", "") == expected.replace(" ", "")
+  expect outcome(sloppy).record().replace(" ", "") == expected.replace(" ", "")
 }
 
 test "clues can make up for a missing dash, and for commas in place of a colon" {
   expected = "title: Emma | contributor: Jane Austen | edition: Rev. ed. | place: London"
     + " | publisher: Penguin | date: 1996 | physical: 474 p."
-  expect divisions("Emma / Jane Austen. Rev. ed. London : Penguin, 1996. 474 p.") == [expected]
-  expect divisions("Emma/Jane Austen.-Rev. ed.-London,Penguin,1996.-474 p.")[0] == expected
+  expect outcome("Emma / Jane Austen. Rev. ed. London : Penguin, 1996. 474 p.").divisions
+    == [expected]
+  expect outcome("Emma/Jane Austen.-Rev. ed.-London,Penguin,1996.-474 p.").record() == expected
 }
 
-expect divisions("Emma / Jane Austen, 2nd ed.")
+expect outcome("Emma / Jane Austen, 2nd ed.").divisions
   == ["title: Emma | contributor: Jane Austen | edition: 2nd ed."]
 
-expect divisions("Emma. — 1 v. (unpaged)") == ["title: Emma | physical: 1 v. (unpaged)"]
+expect outcome("Emma. — 1 v. (unpaged)").divisions == ["title: Emma | physical: 1 v. (unpaged)"]
 
 test "a dash in a title stays there if the title's area isn't over" {
-  expect divisions("Love — and after/Kurt Vonnegut, Jr.-Smallville:Acme,1900")[0]
+  expect outcome("Love — and after/Kurt Vonnegut, Jr.-Smallville:Acme,1900")
+    .record()
     .starts_with("title: Love — and after |")
-  expect divisions("Berlin — 1945 / A. Beevor. — London : Viking, 2002.")[0]
+  expect outcome("Berlin — 1945 / A. Beevor. — London : Viking, 2002.").record()
     == "title: Berlin — 1945 | contributor: A. Beevor | place: London | publisher: Viking | date: 2002"
 }
 
-expect divisions("Hamlet ; Macbeth = Two plays")
+expect outcome("Hamlet ; Macbeth = Two plays").divisions
   == ["title: Hamlet | title: Macbeth | parallel title: Two plays"]
 
 test "a semicolon parts two contributors, whatever the second one did" {
   card = "Silent spring / by Rachel Carson{each("; ", ";")}drawings by Lois Darling."
     + " -- Boston : Houghton Mifflin, 1962."
-  expect divisions(card) == [
+  expect outcome(card).divisions == [
     "title: Silent spring | contributor: by Rachel Carson | contributor: drawings by Lois Darling"
       + " | place: Boston | publisher: Houghton Mifflin | date: 1962",
   ]
 
   // With no clue, it's still cut, but a person is asked.
   unknown = "Don Quijote / Cervantes; edición de F. Rico. -- Barcelona : Crítica, 1998."
-  expect divisions(unknown)[0].contains("contributor: edición de F. Rico")
+  expect outcome(unknown).record().contains("contributor: edición de F. Rico")
   expect doubts(unknown) == [:close_call]
 }
 
 test "a stray bracket stays where it is, and the pairs beside it are still guesses" {
-  expect divisions("Emma [a novel / Jane Austen. -- [London : Dent], 1906.") == [
+  expect outcome("Emma [a novel / Jane Austen. -- [London : Dent], 1906.").divisions == [
     "title: Emma [a novel | contributor: Jane Austen | place: [London] | publisher: [Dent]"
       + " | date: 1906",
   ]
 }
 
 test "what fits no field goes to the remainder" {
-  expect divisions("Emma. — Gift of Mrs. Elton. — London : Dent, 1906.") == [
+  expect outcome("Emma. — Gift of Mrs. Elton. — London : Dent, 1906.").divisions == [
     "title: Emma | remainder: Gift of Mrs. Elton | place: London | publisher: Dent | date: 1906",
   ]
-  expect divisions("Emma. — London : Dent, 1906. — 30 p. — 2nd ed.")[0]
+  expect outcome("Emma. — London : Dent, 1906. — 30 p. — 2nd ed.")
+    .record()
     .ends_with("remainder: 2nd ed.")
-  expect divisions("-----") == ["remainder: -----"]
+  expect outcome("-----").divisions == ["remainder: -----"]
 }
 
 test "both sides of a tie are kept, even at the lowest limit" {
@@ -178,12 +174,12 @@ test "a note about an earlier printing isn't taken for a second card" {
 }
 
 test "a separator beside a title's own dash or slash still divides" {
-  expect divisions("If elected-- : a history / by Mrs. B---- ; illustrated by Ann Lee") == [
+  expect outcome("If elected-- : a history / by Mrs. B---- ; illustrated by Ann Lee").divisions == [
     "title: If elected-- | subtitle: a history | contributor: by Mrs. B----"
       + " | contributor: illustrated by Ann Lee",
   ]
-  expect divisions("And then--/Ann Lee")[0] == "title: And then-- | contributor: Ann Lee"
-  expect divisions("Unix : /etc explained") == ["title: Unix | subtitle: /etc explained"]
+  expect outcome("And then--/Ann Lee").record() == "title: And then-- | contributor: Ann Lee"
+  expect outcome("Unix : /etc explained").divisions == ["title: Unix | subtitle: /etc explained"]
 }
 
 test "a spare separator that's left in a field is a doubt" {
@@ -227,15 +223,9 @@ test "a note that runs into the date or the author is a doubt" {
 
 test "a dash in a name doesn't cost the card its author" {
   name = each("Antoine de St.-Exupéry", "Jane Austen--Large print")
-  expect divisions("Vol de nuit/{name}.--Paris:Gallimard,1931.")[0]
+  expect outcome("Vol de nuit/{name}.--Paris:Gallimard,1931.")
+    .record()
     .contains("contributor: {name} |")
-}
-
-// Whether the record has this field exactly, or else a person is asked.
-fn is_right_or_listed(card: Str, slot: Slot, text: Str) -> Bool {
-  reading = read(card, 2)
-  reading.is_doubtful()
-    or reading.divisions[0].fields.any(field => field.slot == slot and field.text() == text)
 }
 
 const whole_dates: List<Text> = [
@@ -299,7 +289,8 @@ test "outside a title or a note, what follows a dash isn't quietly made part of 
 
 test "an unfinished year keeps its dashes when another dash follows" {
   (date, dash) = each(("19--", "--"), ("19--", "—"), ("198-", "--"), ("1987-", "—"))
-  expect divisions("Emma/Jane Austen--London:Dent,{date}{dash}3 v.")[0]
+  expect outcome("Emma/Jane Austen--London:Dent,{date}{dash}3 v.")
+    .record()
     .ends_with("date: {date} | physical: 3 v.")
 }
 
@@ -318,22 +309,22 @@ test "however the next area starts, a year never quietly loses or gains a dash" 
 }
 
 test "quotation marks shield just the marks between them" {
-  expect divisions("»Faust« : Studien zu »Werther«")
+  expect outcome("»Faust« : Studien zu »Werther«").divisions
     == ["title: »Faust« | subtitle: Studien zu »Werther«"]
   title = each(
     "„Liebe : eine Geschichte“ und andere",
     `"...and ladies : a club"`,
     `Singles (7" : a guide)`,
   )
-  expect divisions(title)[0] == "title: {title}"
+  expect outcome(title).record() == "title: {title}"
 }
 
 test "a figure dash starts an area" {
-  expect divisions("Emma. \u{2012} London : Dent, 1906.")
+  expect outcome("Emma. \u{2012} London : Dent, 1906.").divisions
     == ["title: Emma | place: London | publisher: Dent | date: 1906"]
 }
 
-expect divisions("Emma. -- London : Dent, Oct. 1906")
+expect outcome("Emma. -- London : Dent, Oct. 1906").divisions
   == ["title: Emma | place: London | publisher: Dent | date: Oct. 1906"]
 
 test "every month, in full or abbreviated, stays with its year" {
@@ -341,21 +332,21 @@ test "every month, in full or abbreviated, stays with its year" {
   month = months.words().list()[each(0..12)]
   short = if month == "May" { "May" } else { "{month.first_bytes(3)}." }
   date = "{each("{month}", short, "Sept.")} 1906"
-  expect divisions("Emma. -- London : Dent, {date}")
+  expect outcome("Emma. -- London : Dent, {date}").divisions
     == ["title: Emma | place: London | publisher: Dent | date: {date}"]
   expect doubts("Emma. -- London : Dent, {date}") == []
 }
 
 test "a title or a name that's spelled like a month doesn't keep the card's period" {
-  expect divisions("El viejo y el mar. -- Barcelona : Planeta, 1975.")
+  expect outcome("El viejo y el mar. -- Barcelona : Planeta, 1975.").divisions
     == ["title: El viejo y el mar | place: Barcelona | publisher: Planeta | date: 1975"]
-  expect divisions("Poems / by Li Jun. -- London : Dent, 1906.")
+  expect outcome("Poems / by Li Jun. -- London : Dent, 1906.").divisions
     == ["title: Poems | contributor: by Li Jun | place: London | publisher: Dent | date: 1906"]
 }
 
 test "a run of months keeps its periods" {
   card = "Rainfall tables, Jan.-Dec. -- London : Dent, Sept. 1950."
-  expect divisions(card)
+  expect outcome(card).divisions
     == ["title: Rainfall tables, Jan.-Dec. | place: London | publisher: Dent | date: Sept. 1950"]
   expect doubts(card) == []
 }
@@ -398,27 +389,33 @@ test "however its area ends, a month's abbreviation keeps the period only after 
 
 test "inside a field, it always keeps the period" {
   title = each("Report of Sept. last", "Jan.-Dec. tables", "El mar., y otros", "And then Jun...")
-  expect divisions("{title} -- London : Dent, 1906.")[0].starts_with("title: {title} | place")
+  expect outcome("{title} -- London : Dent, 1906.").record().starts_with("title: {title} | place")
 }
 
 test "a dash straight after a semicolon or a colon starts an area" {
   published = "place: London | publisher: Dent | date: 1906"
-  expect divisions("Emma / by Jane Austen;--London : Dent, 1906.")
+  expect outcome("Emma / by Jane Austen;--London : Dent, 1906.").divisions
     == ["title: Emma | contributor: by Jane Austen; | {published}"]
-  expect divisions("Emma:{each("--", "—")}London : Dent, 1906.") == ["title: Emma: | {published}"]
+  expect outcome("Emma:{each("--", "—")}London : Dent, 1906.").divisions
+    == ["title: Emma: | {published}"]
 }
 
 expect doubts("Emma:--a novel. -- London : Dent, 1906.") == [:close_call, :kept_separator]
 
 test "a dash straight before a colon is still the title's own" {
   card = "If elected--:a history / by A. Smith. -- London : Dent, 1906."
-  expect divisions(card)[0].starts_with("title: If elected-- | subtitle: a history | contributor")
+  expect outcome(card)
+    .record()
+    .starts_with("title: If elected-- | subtitle: a history | contributor")
   expect doubts(card) == []
 }
 
-// Each division's score and fields, whatever spaces are inside those.
-fn unspaced_divisions(card: Str) -> List<(Int, Text)> {
-  read(card, 16).divisions.map(division => (division.score, shown(division).replace(" ", "")))
+// Expects the same divisions with the same scores, whatever spaces are inside their fields.
+fn expect_divided_alike(one: Str, other: Str) {
+  (left, right) = (read(one, 16).divisions, read(other, 16).divisions)
+  expect left.map(division => division.score) == right.map(division => division.score)
+  expect left.map(division => shown(division).replace(" ", ""))
+    == right.map(division => shown(division).replace(" ", ""))
 }
 
 test "anywhere on a drawn card, a dash after a colon or a semicolon divides as if it were spaced" (
@@ -430,8 +427,7 @@ test "anywhere on a drawn card, a dash after a colon or a semicolon divides as i
   (left, right) = (card_text(first, before), card_text(next, after))
   for mark in [":", ";"] {
     for dash in ["--", "—"] {
-      expect unspaced_divisions("{left}{mark}{dash}{right}")
-        == unspaced_divisions("{left}{mark} {dash} {right}")
+      expect_divided_alike("{left}{mark}{dash}{right}", "{left}{mark} {dash} {right}")
     }
   }
 }
@@ -452,7 +448,7 @@ test "before any area, it gives the same record as a spaced dash, and no new dou
   left = areas[..at].join(". -- ") + each(":", ";")
   right = areas[at..].join(". -- ")
   tight = "{left}{each("--", "—")}{each("", " ")}{right}"
-  expect divisions(tight)[0] == divisions("{left} -- {right}")[0]
+  expect outcome(tight).record() == outcome("{left} -- {right}").record()
   expect doubts(tight) == doubts("{left} -- {right}")
 }
 
@@ -475,7 +471,7 @@ test "wherever such a dash starts no area, the card is listed" {
 
 test "a dash that starts the field after a semicolon stays there, and the card is listed" {
   card = "Emma / by Jane Austen; --2nd ed. -- London : Dent, 1906."
-  expect divisions(card) == [
+  expect outcome(card).divisions == [
     "title: Emma | contributor: by Jane Austen | contributor: --2nd ed. | place: London"
       + " | publisher: Dent | date: 1906",
   ]
@@ -513,14 +509,9 @@ test "full-width punctuation is part of the words, and the card is listed" {
     ),
   )
 
-  expect divisions(card) == [expected]
+  expect outcome(card).divisions == [expected]
   expect doubts(card).map(doubt => "{doubt.name}: {doubt.message}")
     == ["wide_mark: the card has full-width punctuation, which isn't read as marks"]
-}
-
-// The card's divisions and its doubts. For a clear card, that's just its record.
-fn outcome(card: Str) -> Text {
-  (divisions(card) + doubts(card).map(doubt => "doubt: {doubt.name}")).join("\n")
 }
 
 test "the start of a date isn't put in the publisher" {
@@ -536,12 +527,15 @@ test "the start of a date isn't put in the publisher" {
     "1096 [i.e. 1906]",
   )
 
-  expect outcome("Emma / Jane Austen. -- London : Dent, {date}.")
-    == "title: Emma | contributor: Jane Austen | place: London | publisher: Dent | date: {date}"
+  expect outcome("Emma / Jane Austen. -- London : Dent, {date}.") == clear(
+    "title: Emma | contributor: Jane Austen | place: London | publisher: Dent | date: {date}"
+  )
 }
 
-expect outcome("L'amant/Marguerite Duras.--Paris:Minuit,impr.1984.")
-  .ends_with("publisher: Minuit | date: impr.1984")
+expect outcome("L'amant/Marguerite Duras.--Paris:Minuit,impr.1984.") == clear(
+  "title: L'amant | contributor: Marguerite Duras | place: Paris | publisher: Minuit"
+    + " | date: impr.1984"
+)
 
 expect doubts("L'amant. -- Paris : Minuit, dép. lég. 1984.") == [:odd_date]
 
@@ -579,7 +573,7 @@ test "every form of date is whole, after any publisher, and with or without its 
       for (comma, date) in [(", ", spaced), (",", tight)] {
         card = "Emma. -- London : {publisher}{comma}{date}{after}"
         expected = "place: London | publisher: {publisher} | date: {date}{fields_after}"
-        if outcome(card) != "title: Emma | {expected}" { misread.push(card) }
+        if outcome(card) != clear("title: Emma | {expected}") { misread.push(card) }
       }
     }
   }
@@ -625,16 +619,10 @@ test "a publisher with a comma is listed exactly if no comma parts it from the d
 
 test "the words that can start a date are ordinary words anywhere else" {
   word = each("cop", "impr", "pref")
-  expect outcome("The good {word}. -- London : Dent, 1906.").starts_with("title: The good {word} |")
+  expect outcome("The good {word}. -- London : Dent, 1906.")
+    .record()
+    .starts_with("title: The good {word} |")
   expect doubts("Emma. -- London : Dent, 1906, {each("{word}. 2", "300 l.")}").has(:odd_date)
-}
-
-// The outcome of a card that has these areas after its publication details, without those.
-fn later_outcome(areas: Str) -> Text {
-  outcome("Emma / Jane Austen. -- London : Dent, 1950. -- {areas}").replace(
-    "title: Emma | contributor: Jane Austen | place: London | publisher: Dent | date: 1950 | ",
-    "",
-  )
 }
 
 test "physical details aren't cut in two" {
@@ -645,13 +633,14 @@ test "physical details aren't cut in two" {
     "300 p. including index ; 24 cm.",
   )
 
-  expect later_outcome(details) == "physical: {details}"
+  expect outcome("{emma} -- {details}") == clear("{emma_fields} | physical: {details}")
 }
 
 test "a series can still follow them without a dash" {
   details = each("300 p.", "2 v. (1444 p.) ; 24 cm.")
   series = "(Everyman's library ; no. 525)"
-  expect later_outcome("{details} {series}") == "physical: {details} | series: {series}"
+  expect outcome("{emma} -- {details} {series}")
+    == clear("{emma_fields} | physical: {details} | series: {series}")
 }
 
 // Each but the first two looks like the start of some other field.
@@ -687,34 +676,38 @@ test "whatever is between the extent and the size, they're one field, and it end
 
     // "in" is no known abbreviation, so the period that ends its area is dropped.
     physical = "physical: {if size is :inches { details.trim_suffix(".") } else { details[..] }}"
-    expect later_outcome(details) == physical
+    expect outcome("{emma} -- {details}") == clear("{emma_fields} | {physical}")
 
     ended = if details.ends_with(".") { details } else { "{details}." }
-    expect later_outcome("{ended} (Classics ; 5)") == "{physical} | series: (Classics ; 5)"
-    expect later_outcome("{ended} Includes map ; 30 cm.")
-      == "{physical} | note: Includes map ; 30 cm."
+    expect outcome("{emma} -- {ended} (Classics ; 5)")
+      == clear("{emma_fields} | {physical} | series: (Classics ; 5)")
+    expect outcome("{emma} -- {ended} Includes map ; 30 cm.")
+      == clear("{emma_fields} | {physical} | note: Includes map ; 30 cm.")
   }
 }
 
 test "nor does a division gain by leaving the details in another field" {
   long = "2 v.{" : ill.".repeat(20)} ; 24 cm."
-  expect later_outcome(long) == "physical: {long}"
-  expect outcome("Emma. London : Dent, n.d. 300 p. including index ; 24 cm.")
-    .ends_with("date: n.d. | physical: 300 p. including index ; 24 cm.")
+  expect outcome("{emma} -- {long}") == clear("{emma_fields} | physical: {long}")
+  expect outcome("Emma. London : Dent, n.d. 300 p. including index ; 24 cm.") == clear(
+    "title: Emma | place: London | publisher: Dent | date: n.d."
+      + " | physical: 300 p. including index ; 24 cm."
+  )
 }
 
 test "older details have no mark before the size, and an atlas can have a size of its own" {
   details =
     each("300 p. illus. (12 col.) 24 cm.", "3 v. ; 24 cm. + 1 atlas : ill. (1 col.) ; 30 cm.")
-  expect later_outcome(details) == "physical: {details}"
+  expect outcome("{emma} -- {details}") == clear("{emma_fields} | physical: {details}")
 }
 
 test "a size after a dash, or in the series, joins nothing" {
-  expect later_outcome("300 p. (Classics){each(". -- ", " -- ", ".--")}Includes map ; 30 cm.")
-    == "physical: 300 p. | series: (Classics) | note: Includes map ; 30 cm."
-  expect later_outcome("300 p. (Maps ; 30 cm.)") == "physical: 300 p. | series: (Maps ; 30 cm.)"
-  expect later_outcome("300 p. Includes maps ; 2 in color")
-    == "physical: 300 p. | note: Includes maps ; 2 in color"
+  expect outcome("{emma} -- 300 p. (Classics){each(". -- ", " -- ", ".--")}Includes map ; 30 cm.")
+    == clear("{emma_fields} | physical: 300 p. | series: (Classics) | note: Includes map ; 30 cm.")
+  expect outcome("{emma} -- 300 p. (Maps ; 30 cm.)")
+    == clear("{emma_fields} | physical: 300 p. | series: (Maps ; 30 cm.)")
+  expect outcome("{emma} -- 300 p. Includes maps ; 2 in color")
+    == clear("{emma_fields} | physical: 300 p. | note: Includes maps ; 2 in color")
 }
 
 test "wherever a count of pages stands in parentheses, no division has it as a series" {
@@ -731,19 +724,18 @@ test "wherever a count of pages stands in parentheses, no division has it as a s
   )
 
   before = each("", "2 v. ", "2 v.", "2 v. -- ", "2 v. ; 24 cm. ", "2 volumes. ")
-  expect not later_outcome("{before}{count}").contains("series")
+  expect not outcome("{emma} -- {before}{count}").divisions.any(found => found.contains("series"))
 }
 
 test "a series can start with a number, or with a word for pages" {
   series = each("(100 great books ; 3)", "(Pages from history)", "(Vivid pages ; 2)", "(33 1/3)")
-  expect later_outcome("300 p. -- {series}") == "physical: 300 p. | series: {series}"
+  expect outcome("{emma} -- 300 p. -- {series}")
+    == clear("{emma_fields} | physical: 300 p. | series: {series}")
 }
 
-// The outcome of a card with this title, all of whose spaces around marks were dropped.
-fn title_outcome(title: Str) -> Text {
-  outcome("{title}/Michael Lyons.--London:Dent,1989.")
-    .replace(" | contributor: Michael Lyons | place: London | publisher: Dent | date: 1989", "")
-}
+// The rest of a card after its title, with all the spaces around its marks dropped.
+const lyons = "/Michael Lyons.--London:Dent,1989."
+const lyons_fields = "contributor: Michael Lyons | place: London | publisher: Dent | date: 1989"
 
 test "a subtitle isn't missed after a short word in capitals, or a year" {
   (title, subtitle) = each(
@@ -753,7 +745,8 @@ test "a subtitle isn't missed after a short word in capitals, or a year" {
     ("Europe since 1945", "50 years of change"),
   )
 
-  expect title_outcome("{title}:{subtitle}") == "title: {title} | subtitle: {subtitle}"
+  expect outcome("{title}:{subtitle}{lyons}")
+    == clear("title: {title} | subtitle: {subtitle} | {lyons_fields}")
 }
 
 type Digit = u8 where it <= 9
@@ -771,8 +764,10 @@ fn TitleEnd.text(self) -> Text {
 }
 
 fn expect_divided_as_after_a_name(title: Str, subtitle: Str) {
-  expect title_outcome("Kennedy:{subtitle}") == "title: Kennedy | subtitle: {subtitle}"
-  expect title_outcome("{title}:{subtitle}") == "title: {title} | subtitle: {subtitle}"
+  expect outcome("Kennedy:{subtitle}{lyons}")
+    == clear("title: Kennedy | subtitle: {subtitle} | {lyons_fields}")
+  expect outcome("{title}:{subtitle}{lyons}")
+    == clear("title: {title} | subtitle: {subtitle} | {lyons_fields}")
 }
 
 test "a subtitle that starts with a word divides, whatever the title ends in" (end: TitleEnd) {
@@ -801,23 +796,26 @@ test "a time, a verse or a code stays whole" {
     "Q:A",
   )
 
-  expect title_outcome(title) == "title: {title}"
+  expect outcome("{title}{lyons}") == clear("title: {title} | {lyons_fields}")
 }
 
 test "a spaced dash ends a note" {
   note = each(`"A Borzoi book."`, "Translation of: Que faire?")
-  expect later_outcome("300 p. -- {note} -- Gift of the author.")
-    == "physical: 300 p. | note: {note} | note: Gift of the author"
+  expect outcome("{emma} -- 300 p. -- {note} -- Gift of the author.")
+    == clear("{emma_fields} | physical: 300 p. | note: {note} | note: Gift of the author")
 }
 
-expect later_outcome("Includes index -- 300 p. ; 24 cm.")
-  == "remainder: Includes index | physical: 300 p. ; 24 cm.\ndoubt: remainder"
+expect outcome("{emma} -- Includes index -- 300 p. ; 24 cm.") == Outcome {
+  divisions: ["{emma_fields} | remainder: Includes index | physical: 300 p. ; 24 cm."],
+  doubts: [:remainder],
+}
 
 test "a contents note stays whole up to a period and a dash, or an ISBN" {
-  expect later_outcome("Contents: Preface -- Emma -- Bibliography -- Index. -- Gift of the author.")
-    == "note: Contents: Preface -- Emma -- Bibliography -- Index | note: Gift of the author"
-  expect later_outcome("Contents: Emma -- Persuasion -- ISBN 0-460-00024-1.")
-    == "note: Contents: Emma -- Persuasion | isbn: ISBN 0-460-00024-1"
+  contents = "Contents: Preface -- Emma -- Bibliography -- Index"
+  expect outcome("{emma} -- {contents}. -- Gift of the author.")
+    == clear("{emma_fields} | note: {contents} | note: Gift of the author")
+  expect outcome("{emma} -- Contents: Emma -- Persuasion -- ISBN 0-460-00024-1.")
+    == clear("{emma_fields} | note: Contents: Emma -- Persuasion | isbn: ISBN 0-460-00024-1")
 }
 
 table Remark  | text: Str {
@@ -843,29 +841,33 @@ table Dash | text: Str {
   single   | " - "
 }
 
-fn record_of(areas: Str) -> Text { later_outcome(areas).cut('\n').0 }
-
 test "drawn notes with spaced dashes between them are each a note" (drawn: List<(Dash, Remark)>) {
   areas = "300 p." + drawn.map(((dash, remark)) => dash.text + remark.text).join("")
-  expect record_of(areas)
-    == "physical: 300 p." + drawn.map(((_, remark)) => " | note: {remark.text}").join("")
+  expect outcome("{emma} -- {areas}").record()
+    == "{emma_fields} | physical: 300 p."
+      + drawn.map(((_, remark)) => " | note: {remark.text}").join("")
 }
 
 test "whatever follows a note and a spaced dash, it's read as it is after a period and a dash" {
   note = each(Remark.all).text
   next = each("300 p. ; 24 cm.", "(Classics)", "2nd ed.", "London copy", "ISBN 0140445773", "Index")
 
+  after_dash = outcome("{emma} -- 300 p. -- {note} -- {next}")
+  after_period = outcome("{emma} -- 300 p. -- {note}. -- {next}")
+  expect after_dash.doubts == after_period.doubts
+
   // A division that keeps the dash in a field keeps the period too.
-  expect later_outcome("300 p. -- {note} -- {next}").replace(". --", " --")
-    == later_outcome("300 p. -- {note}. -- {next}").replace(". --", " --")
+  expect after_dash.divisions.map(found => found.replace(". --", " --"))
+    == after_period.divisions.map(found => found.replace(". --", " --"))
 }
 
-expect later_outcome("Includes index;--Spine damaged")
-  == "note: Includes index; | note: Spine damaged"
+expect outcome("{emma} -- Includes index;--Spine damaged")
+  == clear("{emma_fields} | note: Includes index; | note: Spine damaged")
 
 test "a dash without a space on each side stays in its note" {
   note = "Gift{each("--", " --", "-- ", "-", "—")}of the author"
-  expect later_outcome("300 p. -- {note}") == "physical: 300 p. | note: {note}"
+  expect outcome("{emma} -- 300 p. -- {note}")
+    == clear("{emma_fields} | physical: 300 p. | note: {note}")
 }
 
 // Most of these look like the start of some other field.
@@ -905,26 +907,30 @@ test "a drawn contents note is whole, wherever it starts and ends" (parts: List<
 
   for (before, fields_before) in starts {
     for (after, fields_after) in ends {
-      expect later_outcome("{before}{contents}{after}")
-        == "{fields_before}note: {contents}{fields_after}"
+      expect outcome("{emma} -- {before}{contents}{after}")
+        == clear("{emma_fields} | {fields_before}note: {contents}{fields_after}")
     }
   }
 }
 
 test "the word Contents inside physical details starts no contents note" {
   details = "300 p. Contents list ; 24 cm"
-  expect later_outcome("{details} -- Gift -- Signed")
-    == "physical: {details} | note: Gift | note: Signed"
+  expect outcome("{emma} -- {details} -- Gift -- Signed")
+    == clear("{emma_fields} | physical: {details} | note: Gift | note: Signed")
 }
 
 test "a title that has the word is no contents note" {
   title = "Poems{each(". ", " : ", " -- ")}Contents of a life"
-  expect divisions("{title} / Ann Lee. -- London : Dent, 1906 -- 300 p. -- Gift -- Signed")[0]
+  expect outcome("{title} / Ann Lee. -- London : Dent, 1906 -- 300 p. -- Gift -- Signed")
+    .record()
     .ends_with("date: 1906 | physical: 300 p. | note: Gift | note: Signed")
 }
 
-expect outcome("Poems. Contents of a life / Ann Lee. London : Dent, 1906. 300 p.")
-  .ends_with("date: 1906 | physical: 300 p.")
+expect outcome("Poems. Contents of a life / Ann Lee. London : Dent, 1906. 300 p.") == clear(
+  "title: Poems. Contents of a life | contributor: Ann Lee | place: London"
+    + " | publisher: Dent | date: 1906 | physical: 300 p."
+)
 
-expect outcome("Emma. London : Dent. 1906. Contents: Emma -- Index")
-  .ends_with("date: 1906 | note: Contents: Emma -- Index")
+expect outcome("Emma. London : Dent. 1906. Contents: Emma -- Index") == clear(
+  "title: Emma | place: London | publisher: Dent | date: 1906 | note: Contents: Emma -- Index"
+)
