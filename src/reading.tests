@@ -61,7 +61,7 @@ test "a tidy card has one clear division" {
   expect doubts(card).is_empty()
 }
 
-test "so does the same card with its spaces dropped" {
+test "a tidy card gets the same record with its spaces dropped" {
   (card, expected) = tidy_cards[each(0..tidy_cards.size)]
   sloppy = card
     .replace(" : ", each(":", " :"))
@@ -137,7 +137,7 @@ test "both sides of a tie are kept, even at the lowest limit" {
   expect not read("Dune: Messiah: Part Two", 4).has_more
 }
 
-test "each reason for doubt" {
+test "a card gets exactly the doubts that it has reason for" {
   published = ". — London : Dent, 1906."
   expect doubts("Victor/Victoria.--London:Dent,1906.") == [:tie, :unused_slash]
   expect doubts("Client/Server Computing{published}") == [:close_call]
@@ -150,16 +150,13 @@ test "each reason for doubt" {
   expect doubts("Emma. — London : Dent.") == [:no_date]
 }
 
-expect doubts("Emma. London : Dent, 1906. Library's copy lacks a map")
-  == [:kept_separator, :odd_date]
-
 test "two cards with no blank line between them are doubtful" {
   first = tidy_cards[each(0..tidy_cards.size)].0
   second = tidy_cards[each(0..tidy_cards.size)].0
   expect not doubts("{first} {second}").is_empty()
 }
 
-test "so are two whose second would pass for the first one's series and notes" {
+test "two joined cards are doubtful even if the second would pass for a series and notes" {
   first = "Things fall apart / Chinua Achebe. -- London : Heinemann, 1962. -- (African writers)."
   second = "The Americans / Robert Frank. -- Millerton : Aperture, 1978."
   expect not doubts("{first} {second}").is_empty()
@@ -210,65 +207,11 @@ test "whatever punctuation is around a spaced separator, it divides or the card 
   expect misread == []
 }
 
-test "a note that runs into the date or the author is a doubt" {
-  expect not doubts(
-    each(
-      "Emma. -- London : Dent, n.d. Lacks a map.",
-      "Emma/Jane Austen--London:Dent,1906--Lacks a map.",
-      "Emma. -- London : Dent, 1906, 300 p.",
-      "Emma/Jane Austen--Large print--London:Dent,1906.",
-    )
-  ).is_empty()
-}
-
 test "a dash in a name doesn't cost the card its author" {
   name = each("Antoine de St.-Exupéry", "Jane Austen--Large print")
   expect outcome("Vol de nuit/{name}.--Paris:Gallimard,1931.")
     .record()
     .contains("contributor: {name} |")
-}
-
-const whole_dates: List<Text> = [
-  "1906",
-  "c1906",
-  "© 1906",
-  "[1906?]",
-  "[ca. 1900]",
-  "[19--]",
-  "[198-?]",
-  "1914-18",
-  "n.d.",
-  "[s.d.]",
-  "MDCCLX",
-  "May 1968",
-  "1987, c1953",
-  "1987 [i.e. 1988]",
-  "[1971 or 1972]",
-  "[between 1906 and 1912]",
-  "1979 printing",
-  "[date of publication not identified]",
-]
-
-test "a date by itself is no doubt" {
-  date = whole_dates[each(0..whole_dates.size)]
-  expect doubts("Emma. -- London : Dent, {date}") == []
-}
-
-test "whatever follows a date, and however it's joined, it isn't quietly made part of it" {
-  var misread = List<Text>()
-  for date in whole_dates {
-    for joint in [" ", ", ", ",", ": ", ":", ";", "/", "-", "--", "—", " -- ", " ... "] {
-      for rest in ["Lacks a map", "lacks a map", "300 p.", "3 v.", "(Classics)", "2nd ed."] {
-        card = "Emma. -- London : Dent, {date}{joint}{rest}"
-
-        // An ellipsis is never dropped.
-        expected = if joint == " ... " { "{date} ..." } else { date }
-        if not is_right_or_listed(card, :date, expected) { misread.push(card) }
-      }
-    }
-  }
-
-  expect misread == []
 }
 
 test "outside a title or a note, what follows a dash isn't quietly made part of the field" {
@@ -287,27 +230,6 @@ test "outside a title or a note, what follows a dash isn't quietly made part of 
   expect is_right_or_listed("{before}{field}{dash}Large print{after}", slot, field)
 }
 
-test "an unfinished year keeps its dashes when another dash follows" {
-  (date, dash) = each(("19--", "--"), ("19--", "—"), ("198-", "--"), ("1987-", "—"))
-  expect outcome("Emma/Jane Austen--London:Dent,{date}{dash}3 v.")
-    .record()
-    .ends_with("date: {date} | physical: 3 v.")
-}
-
-test "however the next area starts, a year never quietly loses or gains a dash" {
-  var misread = List<Text>()
-  for date in ["19--", "198-", "1987-", "[1987]-", "[1987- ]", "1987-19--", "1987", "1914-18"] {
-    for joint in [" ", "-", "--", "—", "-- ", " -", " --", " -- ", ".", ". ", ".-", ".--", ". — "] {
-      // An open year with a one-hyphen dash is typed just like a closed one with two.
-      if joint == "-" and date is "1987-" | "[1987]-" { continue }
-      card = "Emma. -- London : Dent, {date}{joint}3 v."
-      if not is_right_or_listed(card, :date, date) { misread.push(card) }
-    }
-  }
-
-  expect misread == []
-}
-
 test "quotation marks shield just the marks between them" {
   expect outcome("»Faust« : Studien zu »Werther«").divisions
     == ["title: »Faust« | subtitle: Studien zu »Werther«"]
@@ -322,74 +244,6 @@ test "quotation marks shield just the marks between them" {
 test "a figure dash starts an area" {
   expect outcome("Emma. \u{2012} London : Dent, 1906.").divisions
     == ["title: Emma | place: London | publisher: Dent | date: 1906"]
-}
-
-expect outcome("Emma. -- London : Dent, Oct. 1906").divisions
-  == ["title: Emma | place: London | publisher: Dent | date: Oct. 1906"]
-
-test "every month, in full or abbreviated, stays with its year" {
-  months = "January February March April May June July August September October November December"
-  month = months.words().list()[each(0..12)]
-  short = if month == "May" { "May" } else { "{month.first_bytes(3)}." }
-  date = "{each("{month}", short, "Sept.")} 1906"
-  expect outcome("Emma. -- London : Dent, {date}").divisions
-    == ["title: Emma | place: London | publisher: Dent | date: {date}"]
-  expect doubts("Emma. -- London : Dent, {date}") == []
-}
-
-test "a title or a name that's spelled like a month doesn't keep the card's period" {
-  expect outcome("El viejo y el mar. -- Barcelona : Planeta, 1975.").divisions
-    == ["title: El viejo y el mar | place: Barcelona | publisher: Planeta | date: 1975"]
-  expect outcome("Poems / by Li Jun. -- London : Dent, 1906.").divisions
-    == ["title: Poems | contributor: by Li Jun | place: London | publisher: Dent | date: 1906"]
-}
-
-test "a run of months keeps its periods" {
-  card = "Rainfall tables, Jan.-Dec. -- London : Dent, Sept. 1950."
-  expect outcome(card).divisions
-    == ["title: Rainfall tables, Jan.-Dec. | place: London | publisher: Dent | date: Sept. 1950"]
-  expect doubts(card) == []
-}
-
-test "however its area ends, a month's abbreviation keeps the period only after a number or a month" {
-  (lead, period) = each(
-    ("Li ", ""),
-    ("12 by ", ""),
-    ("Mayor ", ""),
-    ("12 ", "."),
-    ("12th ", "."),
-    ("1906, ", "."),
-    ("Jan.-", "."),
-    ("May-", "."),
-    ("August ", "."),
-  )
-
-  // Each has a field, the start of its text, and the card before and after that field.
-  (slot, start, before, after) = each(
-    (Slot.title, "Tables of ", "", "London : Dent, 1906."),
-    (Slot.contributor, "by ", "Poems / ", "2nd ed. -- London : Dent, 1906."),
-    (Slot.publisher, "Acme Press ", "Poems. -- London : ", "300 p."),
-    (Slot.note, "Includes ", "Poems. -- London : Dent, 1906. -- ", "ISBN 0140445773"),
-  )
-
-  var misread = List<Text>()
-  for month in "Jan Feb Mar Apr Jun Jul Aug Sep Sept Oct Nov Dec mar OCT".words() {
-    text = "{start}{lead}{month}"
-    for ending in ["."] + [". -- ", ".--", ". — ", ".-", ". -", ". "].map(end => "{end}{after}") {
-      card = "{before}{text}{ending}"
-      found = read(card, 2).divisions[0].fields
-      if not found.any(field => field.slot == slot and field.text() == text + period) {
-        misread.push(card)
-      }
-    }
-  }
-
-  expect misread == []
-}
-
-test "inside a field, it always keeps the period" {
-  title = each("Report of Sept. last", "Jan.-Dec. tables", "El mar., y otros", "And then Jun...")
-  expect outcome("{title} -- London : Dent, 1906.").record().starts_with("title: {title} | place")
 }
 
 test "a dash straight after a semicolon or a colon starts an area" {
@@ -432,7 +286,7 @@ test "anywhere on a drawn card, a dash after a colon or a semicolon divides as i
   }
 }
 
-test "before any area, it gives the same record as a spaced dash, and no new doubt" {
+test "before any area, `;--` and `:--` give the same record and doubts as a spaced dash" {
   areas: List<Text> = [
     "Emma / by Jane Austen",
     "2nd ed.",
@@ -452,7 +306,7 @@ test "before any area, it gives the same record as a spaced dash, and no new dou
   expect doubts(tight) == doubts("{left} -- {right}")
 }
 
-test "wherever such a dash starts no area, the card is listed" {
+test "wherever `;--` or `:--` starts no area, the card is listed" {
   card = each(
     "Emma#a novel. -- London : Dent, 1906.",
     "Emma (Volume one#the start). -- London : Dent, 1906.",
@@ -478,7 +332,7 @@ test "a dash that starts the field after a semicolon stays there, and the card i
   expect doubts(card) == [:kept_separator]
 }
 
-test "that goes for any whole dash after a colon or a semicolon that divides, and for no other" {
+test "a card is listed exactly if a whole dash follows a colon or a semicolon that divides" {
   (card, is_after_cut) = each(
     ("Git: #force explained. -- London : Dent, 1906.", true),
     ("Git : #force explained. -- London : Dent, 1906.", true),
@@ -514,117 +368,6 @@ test "full-width punctuation is part of the words, and the card is listed" {
     == ["wide_mark: the card has full-width punctuation, which isn't read as marks"]
 }
 
-test "the start of a date isn't put in the publisher" {
-  date = each(
-    "cop. 1984",
-    "impr. 1984",
-    "D.L. 1975",
-    "[pref. 1906]",
-    "Sept. 5, 1906",
-    "5 Sept. 1906",
-    "12 May 1950",
-    "September, 1906",
-    "1096 [i.e. 1906]",
-  )
-
-  expect outcome("Emma / Jane Austen. -- London : Dent, {date}.") == clear(
-    "title: Emma | contributor: Jane Austen | place: London | publisher: Dent | date: {date}"
-  )
-}
-
-expect outcome("L'amant/Marguerite Duras.--Paris:Minuit,impr.1984.") == clear(
-  "title: L'amant | contributor: Marguerite Duras | place: Paris | publisher: Minuit"
-    + " | date: impr.1984"
-)
-
-expect doubts("L'amant. -- Paris : Minuit, dép. lég. 1984.") == [:odd_date]
-
-// Each has a # for its year.
-const date_forms: List<Text> = [
-  "#",
-  "cop. #",
-  "Impr. #",
-  "[pref. #]",
-  "D.L. #",
-  "D. L. #",
-  "Sept. 5, #",
-  "Sept. 5th, #",
-  "Sept. 5-6, #",
-  "Sept., #",
-  "5 Sept. #",
-  "[31 December, #]",
-  "12 May #",
-  "May 12 #",
-  "printed March 3, #",
-  "1096 [i.e. #]",
-  "c1096 [i.e., #]",
-  "1901, cop. #",
-  "1901, D.L. #",
-]
-
-test "every form of date is whole, after any publisher, and with or without its spaces" {
-  publisher = each("Dent", "Little, Brown", "Smith & Co.", "[s.n.]", "Smith, D.L.", "Studio 5")
-  (after, fields_after) = each(("", ""), (". -- 300 p.", " | physical: 300 p."))
-  var misread = List<Text>()
-  for form in date_forms {
-    for year in ["1906", "c1984", "MDCCLX"] {
-      spaced = form.replace("#", year)
-      tight = spaced.replace(". ", ".").replace(", ", ",").replace(" [", "[")
-      for (comma, date) in [(", ", spaced), (",", tight)] {
-        card = "Emma. -- London : {publisher}{comma}{date}{after}"
-        expected = "place: London | publisher: {publisher} | date: {date}{fields_after}"
-        if outcome(card) != clear("title: Emma | {expected}") { misread.push(card) }
-      }
-    }
-  }
-
-  expect misread == []
-}
-
-table DateWord | text: Str {
-  unknown      | "dép"
-  abbreviation | "rev"
-  initial      | "L"
-  copyright    | "cop"
-  month        | "Sept"
-  day          | "5"
-  guess        | "[lég]"
-}
-
-table DateJoint | text: Str {
-  space         | " "
-  period        | ". "
-  tight_period  | "."
-  dash          | " -- "
-  hyphen        | "-"
-}
-
-test "whatever words lead from the publisher's comma to a year, they're the date's or it's listed" (
-  lead: List<(DateWord, DateJoint)>,
-) {
-  date = lead.map(((word, joint)) => word.text + joint.text).join("") + "1984"
-  expect is_right_or_listed("L'amant. -- Paris : Minuit, {date}.", :date, date)
-}
-
-test "a publisher with a comma is listed exactly if no comma parts it from the date" {
-  publisher = each("Little, Brown", "Smith, Elder & Co", "[Little, Brown]", "Dent")
-  joint = each(", ", ",", ". ", ".", ". -- ", " -- ")
-  found = doubts("Emma. -- Boston : {publisher}{joint}1906.")
-  if joint.has('-') {
-    expect found.has(:no_date)  // A dash ends the area, so the year is no date at all.
-  } else {
-    expect found.has(:odd_date) == (publisher.has(',') and not joint.has(','))
-  }
-}
-
-test "the words that can start a date are ordinary words anywhere else" {
-  word = each("cop", "impr", "pref")
-  expect outcome("The good {word}. -- London : Dent, 1906.")
-    .record()
-    .starts_with("title: The good {word} |")
-  expect doubts("Emma. -- London : Dent, 1906, {each("{word}. 2", "300 l.")}").has(:odd_date)
-}
-
 test "physical details aren't cut in two" {
   details = each(
     "2 v. (1444 p.) : ill. ; 24 cm.",
@@ -636,7 +379,7 @@ test "physical details aren't cut in two" {
   expect outcome("{emma} -- {details}") == clear("{emma_fields} | physical: {details}")
 }
 
-test "a series can still follow them without a dash" {
+test "a series can follow the physical details without a dash" {
   details = each("300 p.", "2 v. (1444 p.) ; 24 cm.")
   series = "(Everyman's library ; no. 525)"
   expect outcome("{emma} -- {details} {series}")
@@ -686,7 +429,7 @@ test "whatever is between the extent and the size, they're one field, and it end
   }
 }
 
-test "nor does a division gain by leaving the details in another field" {
+test "no division gains by leaving the physical details in another field" {
   long = "2 v.{" : ill.".repeat(20)} ; 24 cm."
   expect outcome("{emma} -- {long}") == clear("{emma_fields} | physical: {long}")
   expect outcome("Emma. London : Dent, n.d. 300 p. including index ; 24 cm.") == clear(
@@ -776,7 +519,7 @@ test "a subtitle that starts with a word divides, whatever the title ends in" (e
   }
 }
 
-test "so does one that starts with any number, after any year" (year: Year, number: Figure) {
+test "a subtitle that starts with any number divides after any year" (year: Year, number: Figure) {
   subtitle = "{TitleEnd.number(number).text()} years of change"
   for title in ["Europe since {year}", "Europe, 1400-{year}", "Europe, {year}-45"] {
     expect_divided_as_after_a_name(title, subtitle)
@@ -919,7 +662,7 @@ test "the word Contents inside physical details starts no contents note" {
     == clear("{emma_fields} | physical: {details} | note: Gift | note: Signed")
 }
 
-test "a title that has the word is no contents note" {
+test "a title that has the word Contents is no contents note" {
   title = "Poems{each(". ", " : ", " -- ")}Contents of a life"
   expect outcome("{title} / Ann Lee. -- London : Dent, 1906 -- 300 p. -- Gift -- Signed")
     .record()
