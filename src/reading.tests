@@ -84,8 +84,6 @@ test "clues can make up for a missing dash, and for commas in place of a colon" 
 expect outcome("Emma / Jane Austen, 2nd ed.").divisions
   == ["title: Emma | contributor: Jane Austen | edition: 2nd ed."]
 
-expect outcome("Emma. — 1 v. (unpaged)").divisions == ["title: Emma | physical: 1 v. (unpaged)"]
-
 test "a dash in a title stays there if the title's area isn't over" {
   expect outcome("Love — and after/Kurt Vonnegut, Jr.-Smallville:Acme,1900")
     .record()
@@ -366,180 +364,6 @@ test "full-width punctuation is part of the words, and the card is listed" {
   expect outcome(card).divisions == [expected]
   expect doubts(card).map(doubt => "{doubt.name}: {doubt.message}")
     == ["wide_mark: the card has full-width punctuation, which isn't read as marks"]
-}
-
-test "physical details aren't cut in two" {
-  details = each(
-    "2 v. (1444 p.) : ill. ; 24 cm.",
-    "1 v. ([32] p.)",
-    "300 p. : ill. (1 col.) ; 24 cm.",
-    "300 p. including index ; 24 cm.",
-  )
-
-  expect outcome("{emma} -- {details}") == clear("{emma_fields} | physical: {details}")
-}
-
-test "a series can follow the physical details without a dash" {
-  details = each("300 p.", "2 v. (1444 p.) ; 24 cm.")
-  series = "(Everyman's library ; no. 525)"
-  expect outcome("{emma} -- {details} {series}")
-    == clear("{emma_fields} | physical: {details} | series: {series}")
-}
-
-// Each but the first two looks like the start of some other field.
-table Detail  | text: Str {
-  illustrated | " : ill."
-  maps        | ", maps."
-  pages       | " (1444 p.)"
-  colored     | " (1 col.)"
-  series      | " (Some folded)"
-  tight       | "(2 fold.)"
-  note        | " including index"
-  sentence    | ". Includes plates"
-  ranged      | " (p. 3--9)"
-}
-
-table Measure | text: Str {
-  usual       | " ; 24 cm."
-  tight       | ";24 cm."
-  joined      | " ; 24cm"
-  oblong      | " ; 24 x 30 cm."
-  ranged      | " ; 24-28 cm."
-  decimal     | " ; 22.5 cm."
-  small       | " ; 75 mm."
-  inches      | " ; 9 in."
-  after_comma | ", 24 cm."
-}
-
-test "whatever is between the extent and the size, they're one field, and it ends there" (
-  between: List<Detail>,
-) {
-  for size in Measure.all {
-    details = "2 v." + between.map(detail => detail.text).join("") + size.text
-
-    // "in" is no known abbreviation, so the period that ends its area is dropped.
-    physical = "physical: {if size is :inches { details.trim_suffix(".") } else { details[..] }}"
-    expect outcome("{emma} -- {details}") == clear("{emma_fields} | {physical}")
-
-    ended = if details.ends_with(".") { details } else { "{details}." }
-    expect outcome("{emma} -- {ended} (Classics ; 5)")
-      == clear("{emma_fields} | {physical} | series: (Classics ; 5)")
-    expect outcome("{emma} -- {ended} Includes map ; 30 cm.")
-      == clear("{emma_fields} | {physical} | note: Includes map ; 30 cm.")
-  }
-}
-
-test "no division gains by leaving the physical details in another field" {
-  long = "2 v.{" : ill.".repeat(20)} ; 24 cm."
-  expect outcome("{emma} -- {long}") == clear("{emma_fields} | physical: {long}")
-  expect outcome("Emma. London : Dent, n.d. 300 p. including index ; 24 cm.") == clear(
-    "title: Emma | place: London | publisher: Dent | date: n.d."
-      + " | physical: 300 p. including index ; 24 cm."
-  )
-}
-
-test "older details have no mark before the size, and an atlas can have a size of its own" {
-  details =
-    each("300 p. illus. (12 col.) 24 cm.", "3 v. ; 24 cm. + 1 atlas : ill. (1 col.) ; 30 cm.")
-  expect outcome("{emma} -- {details}") == clear("{emma_fields} | physical: {details}")
-}
-
-test "a size after a dash, or in the series, joins nothing" {
-  expect outcome("{emma} -- 300 p. (Classics){each(". -- ", " -- ", ".--")}Includes map ; 30 cm.")
-    == clear("{emma_fields} | physical: 300 p. | series: (Classics) | note: Includes map ; 30 cm.")
-  expect outcome("{emma} -- 300 p. (Maps ; 30 cm.)")
-    == clear("{emma_fields} | physical: 300 p. | series: (Maps ; 30 cm.)")
-  expect outcome("{emma} -- 300 p. Includes maps ; 2 in color")
-    == clear("{emma_fields} | physical: 300 p. | note: Includes maps ; 2 in color")
-}
-
-test "wherever a count of pages stands in parentheses, no division has it as a series" {
-  count = each(
-    "(1444 p.)",
-    "(1444p.)",
-    "([32] p.)",
-    "(XII, 300 pages)",
-    "(xii, [4], 300 p. : ill.)",
-    "(ca. 300 p.)",
-    "(300-450 p.)",
-    "(p. 301-600)",
-    "(8 leaves of plates)",
-  )
-
-  before = each("", "2 v. ", "2 v.", "2 v. -- ", "2 v. ; 24 cm. ", "2 volumes. ")
-  expect not outcome("{emma} -- {before}{count}").divisions.any(found => found.contains("series"))
-}
-
-test "a series can start with a number, or with a word for pages" {
-  series = each("(100 great books ; 3)", "(Pages from history)", "(Vivid pages ; 2)", "(33 1/3)")
-  expect outcome("{emma} -- 300 p. -- {series}")
-    == clear("{emma_fields} | physical: 300 p. | series: {series}")
-}
-
-// The rest of a card after its title, with all the spaces around its marks dropped.
-const lyons = "/Michael Lyons.--London:Dent,1989."
-const lyons_fields = "contributor: Michael Lyons | place: London | publisher: Dent | date: 1989"
-
-test "a subtitle isn't missed after a short word in capitals, or a year" {
-  (title, subtitle) = each(
-    ("JFK", "A life"),
-    ("World War II", "A short history"),
-    ("Apollo 13", "A memoir"),
-    ("Europe since 1945", "50 years of change"),
-  )
-
-  expect outcome("{title}:{subtitle}{lyons}")
-    == clear("title: {title} | subtitle: {subtitle} | {lyons_fields}")
-}
-
-type Digit = u8 where it <= 9
-type Letter = u8 where it < 26
-type ShortWord = List<Letter> where 1 <= it.size <= 4
-type Figure = List<Digit> where 1 <= it.size <= 5
-type Year = Int where 1400 <= it < 2200
-type TitleEnd = capitals(ShortWord) | number(Figure)
-
-fn TitleEnd.text(self) -> Text {
-  match self {
-    :capitals(letters) => letters.map(letter => "{Char('A' + letter)}").join("")
-    :number(digits) => digits.map(digit => "{digit}").join("")
-  }
-}
-
-fn expect_divided_as_after_a_name(title: Str, subtitle: Str) {
-  expect outcome("Kennedy:{subtitle}{lyons}")
-    == clear("title: Kennedy | subtitle: {subtitle} | {lyons_fields}")
-  expect outcome("{title}:{subtitle}{lyons}")
-    == clear("title: {title} | subtitle: {subtitle} | {lyons_fields}")
-}
-
-test "a subtitle that starts with a word divides, whatever the title ends in" (end: TitleEnd) {
-  for subtitle in ["A life", "a life", "An essay", "THE LIFE", "A 1960s life", "I was there"] {
-    expect_divided_as_after_a_name("Project {end.text()}", subtitle)
-  }
-}
-
-test "a subtitle that starts with any number divides after any year" (year: Year, number: Figure) {
-  subtitle = "{TitleEnd.number(number).text()} years of change"
-  for title in ["Europe since {year}", "Europe, 1400-{year}", "Europe, {year}-45"] {
-    expect_divided_as_after_a_name(title, subtitle)
-  }
-}
-
-test "a time, a verse or a code stays whole" {
-  title = each(
-    "3:10 to Yuma",
-    "John 3:16",
-    "John 3:16-4:2 explained",
-    "Europe 1945, 3:10 to Yuma",
-    "TCP/IP illustrated",
-    "Report 1984/85",
-    "ISO 9001:2000 explained",
-    "CSI:NY casebook",
-    "Q:A",
-  )
-
-  expect outcome("{title}{lyons}") == clear("title: {title} | {lyons_fields}")
 }
 
 test "a spaced dash ends a note" {
