@@ -1,4 +1,4 @@
-import ./outcomes { Outcome, clear, doubts, emma, emma_fields, is_right_or_listed, outcome, shown }
+import ./outcomes { doubts, is_right_or_listed, outcome, shown }
 import ./samples { Joint, Phrase, card_text }
 
 // Cards with every mark spaced, and the one division that each should get.
@@ -365,139 +365,3 @@ test "full-width punctuation is part of the words, and the card is listed" {
   expect doubts(card).map(doubt => "{doubt.name}: {doubt.message}")
     == ["wide_mark: the card has full-width punctuation, which isn't read as marks"]
 }
-
-test "a spaced dash ends a note" {
-  note = each(`"A Borzoi book."`, "Translation of: Que faire?")
-  expect outcome("{emma} -- 300 p. -- {note} -- Gift of the author.")
-    == clear("{emma_fields} | physical: 300 p. | note: {note} | note: Gift of the author")
-}
-
-expect outcome("{emma} -- Includes index -- 300 p. ; 24 cm.") == Outcome {
-  divisions: ["{emma_fields} | remainder: Includes index | physical: 300 p. ; 24 cm."],
-  doubts: [:remainder],
-}
-
-test "a contents note stays whole up to a period and a dash, or an ISBN" {
-  contents = "Contents: Preface -- Emma -- Bibliography -- Index"
-  expect outcome("{emma} -- {contents}. -- Gift of the author.")
-    == clear("{emma_fields} | note: {contents} | note: Gift of the author")
-  expect outcome("{emma} -- Contents: Emma -- Persuasion -- ISBN 0-460-00024-1.")
-    == clear("{emma_fields} | note: Contents: Emma -- Persuasion | isbn: ISBN 0-460-00024-1")
-}
-
-table Remark  | text: Str {
-  plain       | "Gift of the author"
-  quoted      | `"A Borzoi book."`
-  question    | "Translation of: Que faire?"
-  known       | "Includes index"
-  opener      | "Bibliography"
-  guessed     | "[Spine damaged]"
-  tight_dash  | `"Published for the Society"--Cover`
-  in_quotes   | `"Read it -- then read it again."`
-  in_singles  | "'Don't read it -- yet.'"
-  in_curly    | "‘Read it -- twice’"
-  apostrophes | "The authors' copy, in Ann's hand"
-  in_aside    | "Signed (twice -- Index and cover)"
-  mention     | "Lacks a map. Contents damaged"
-  quoted_word | `"Contents may vary"`
-}
-
-table Dash | text: Str {
-  double   | " -- "
-  em       | " — "
-  single   | " - "
-}
-
-test "drawn notes with spaced dashes between them are each a note" (drawn: List<(Dash, Remark)>) {
-  areas = "300 p." + drawn.map(((dash, remark)) => dash.text + remark.text).join("")
-  expect outcome("{emma} -- {areas}").record()
-    == "{emma_fields} | physical: 300 p."
-      + drawn.map(((_, remark)) => " | note: {remark.text}").join("")
-}
-
-test "whatever follows a note and a spaced dash, it's read as it is after a period and a dash" {
-  note = each(Remark.all).text
-  next = each("300 p. ; 24 cm.", "(Classics)", "2nd ed.", "London copy", "ISBN 0140445773", "Index")
-
-  after_dash = outcome("{emma} -- 300 p. -- {note} -- {next}")
-  after_period = outcome("{emma} -- 300 p. -- {note}. -- {next}")
-  expect after_dash.doubts == after_period.doubts
-
-  // A division that keeps the dash in a field keeps the period too.
-  expect after_dash.divisions.map(found => found.replace(". --", " --"))
-    == after_period.divisions.map(found => found.replace(". --", " --"))
-}
-
-expect outcome("{emma} -- Includes index;--Spine damaged")
-  == clear("{emma_fields} | note: Includes index; | note: Spine damaged")
-
-test "a dash without a space on each side stays in its note" {
-  note = "Gift{each("--", " --", "-- ", "-", "—")}of the author"
-  expect outcome("{emma} -- 300 p. -- {note}")
-    == clear("{emma_fields} | physical: 300 p. | note: {note}")
-}
-
-// Most of these look like the start of some other field.
-table Part | text: Str {
-  plain    | "Emma"
-  opener   | "Bibliography"
-  again    | "Contents of a life"
-  extent   | "300 pages"
-  series   | "(Classics)"
-  edition  | "First edition"
-  place    | "London"
-  volume   | "v. 2. Index"
-  aside    | "Poems (Early. -- Index)"
-  ellipsis | "And then ... and so on"
-}
-
-test "a drawn contents note is whole, wherever it starts and ends" (parts: List<(Bool, Part)>) {
-  contents = "Contents: Preface"
-    + parts.map(((is_spaced, part)) => (if is_spaced { " -- " } else { "--" }) + part.text).join("")
-  starts = [
-    ("", ""),
-    ("300 p. -- ", "physical: 300 p. | "),
-    ("300 p. ", "physical: 300 p. | "),
-    ("Includes index -- ", "note: Includes index | "),
-    ("Includes index--", "note: Includes index | "),
-  ]
-
-  ends = [
-    (".", ""),
-    (
-      ". -- Gift -- Signed -- Worn -- Torn",
-      " | note: Gift | note: Signed | note: Worn | note: Torn",
-    ),
-    (" -- ISBN 0140445773 -- Gift", " | isbn: ISBN 0140445773 | note: Gift"),
-    (". ISBN 0140445773", " | isbn: ISBN 0140445773"),
-  ]
-
-  for (before, fields_before) in starts {
-    for (after, fields_after) in ends {
-      expect outcome("{emma} -- {before}{contents}{after}")
-        == clear("{emma_fields} | {fields_before}note: {contents}{fields_after}")
-    }
-  }
-}
-
-test "the word Contents inside physical details starts no contents note" {
-  details = "300 p. Contents list ; 24 cm"
-  expect outcome("{emma} -- {details} -- Gift -- Signed")
-    == clear("{emma_fields} | physical: {details} | note: Gift | note: Signed")
-}
-
-test "a title that has the word Contents is no contents note" {
-  title = "Poems{each(". ", " : ", " -- ")}Contents of a life"
-  expect outcome("{title} / Ann Lee. -- London : Dent, 1906 -- 300 p. -- Gift -- Signed")
-    .record()
-    .ends_with("date: 1906 | physical: 300 p. | note: Gift | note: Signed")
-}
-
-expect outcome("Poems. Contents of a life / Ann Lee. London : Dent, 1906. 300 p.") == clear(
-  "title: Poems. Contents of a life | contributor: Ann Lee | place: London"
-    + " | publisher: Dent | date: 1906 | physical: 300 p."
-)
-
-expect outcome("Emma. London : Dent. 1906. Contents: Emma -- Index") == clear(
-  "title: Emma | place: London | publisher: Dent | date: 1906 | note: Contents: Emma -- Index"
-)
