@@ -1,5 +1,6 @@
 import unicode
 import ./order { Slot }
+import ./samples { jumbles }
 
 fn decision(source: Str, card: Str, chosen: [(Slot, Str)]) -> Decision {
   Decision(source, card, chosen.map(((slot, text)) => Field { slot, chars: text.char_list() }))
@@ -107,12 +108,8 @@ test "no decision moves a word of an alike card into or out of brackets" {
 }
 
 test "a short jumble takes the decision for another only if it keeps its words and guesses" {
-  alphabet = ["a", " ", "-", "－", "[", "]", "\u{1b}"]
-  jumbles = List.filled_by(alphabet.size.pow(4), number => {
-    "[" + [1, 7, 49, 343].map(unit => alphabet[number / unit % 7]).join("") + "]"
-  })
-
-  for _, cards in jumbles.group_by(card => likeness(card.char_list())) {
+  bracketed = jumbles(["a", " ", "-", "－", "[", "]", "\u{1b}"], 4).map(jumble => "[{jumble}]")
+  for _, cards in bracketed.group_by(card => likeness(card.char_list())) {
     for decided in cards {
       var all = Decisions()
       chosen = decision("d:2", printable(decided), [(:title, printable(decided))])

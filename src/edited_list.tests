@@ -1,5 +1,6 @@
 import ./reading
 import ./report { Entry }
+import ./samples { jumbles }
 
 fn shown(decision: Decision) -> Text {
   lines = decision.fields.map(field => "{field.slot.label}: {field.text()}")
@@ -110,9 +111,7 @@ test "any text is read or refused" (text: Text) {
 }
 
 test "every division of every short jumble of brackets and marks reads back from the list" {
-  alphabet = ["a", " ", ":", ".", "-", "[", "]"]
-  for number in 0..alphabet.size.pow(4) {
-    jumble = [1, 7, 49, 343].map(unit => alphabet[number / unit % 7]).join("")
+  for jumble in jumbles(["a", " ", ":", ".", "-", "[", "]"], 4) {
     for card in paragraphs.split("{jumble}\n\n[b{jumble}c]\n\nb{jumble}c".bytes) {
       entry = Entry { file: "a", card, reading: reading.read(card.text, 16) }
       for at, division in entry.reading.divisions {

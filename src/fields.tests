@@ -1,4 +1,4 @@
-import ./samples { Joint, Phrase, card_text, words_and_guesses }
+import ./samples { Joint, Phrase, card_text, jumbles, words_and_guesses }
 
 // Cuts at the marks that are picked. Those past the end of `picks` are all cut.
 fn pieces(text: Str, picks: [Bool] = []) -> List<Text> {
@@ -51,9 +51,7 @@ test "wherever a card is cut, its words stay whole, and guesses stay guesses" (
 }
 
 test "the same holds for every short jumble of brackets and marks" {
-  alphabet = ["a", " ", ":", ".", "-", "[", "]"]
-  for number in 0..alphabet.size.pow(5) {
-    jumble = [1, 7, 49, 343, 2401].map(unit => alphabet[number / unit % 7]).join("")
+  for jumble in jumbles(["a", " ", ":", ".", "-", "[", "]"], 5) {
     for text in [jumble, "[b{jumble}c]", "b{jumble}c"] { expect_words_and_guesses_kept(text, []) }
   }
 }

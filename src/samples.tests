@@ -42,6 +42,18 @@ pub fn card_text(first: Phrase, rest: [(Joint, Phrase)]) -> Text {
   first.text + rest.map(((joint, phrase)) => joint.text + phrase.text).join("")
 }
 
+// Every text that has this many pieces, each of them from the alphabet.
+pub fn jumbles(alphabet: [Str], length: Size) -> List<Text> {
+  var found: List<Text> = [""]
+  for _ in 0..length {
+    found = found.flat_map(start => alphabet.map(piece => "{start}{piece}"))
+  }
+
+  found
+}
+
+expect jumbles(["a", "-"], 2) == ["aa", "a-", "-a", "--"]
+
 // Each word, and whether a pair of brackets is around it.
 pub fn words_and_guesses(text: Str) -> List<(Text, Bool)> {
   var found = List<(Text, Bool)>(), open = List<Int>(), word = ""
