@@ -1,6 +1,6 @@
 fn has(text: Str, clue: Clue) -> Bool { after(Card("Emma : {text}"), 0).has(clue) }
 
-test "years" {
+test "the clue for a year" {
   expect has(
     each("1987", "c1987", "©1987", "© 1987", "[1987?]", "[ca. 1900]", "[19--]", "[198-?]"),
     :year,
@@ -12,7 +12,7 @@ test "years" {
   expect not has(each("300", "19", "9999", "1540 Broadway", "1540 p.", "Mix", "May", "M.D."), :year)
 }
 
-test "editions" {
+test "the clues for an edition" {
   expect has(
     each("2nd ed.", "Rev. and enl. ed.", "2nd, rev. ed.", "2. Aufl.", "[New ed.]"),
     :edition,
@@ -24,7 +24,7 @@ test "editions" {
   )
 }
 
-test "people" {
+test "the clues for people" {
   expect has(each("by Jane Austen", "[edited by] A. Smith"), :role)
   expect has(
     each("Jane Austen", "J.R.R. Tolkien", "Simone de Beauvoir", "Jean-Paul Sartre"),
@@ -36,14 +36,14 @@ test "people" {
   expect not has(each("or", "IP illustrated"), each(:role, :full_name, :single_name))
 }
 
-test "places and publishers" {
+test "the clues for a place and a publisher" {
   expect has(each("London", "New York, N.Y.", "[S.l.]", "St. Louis", "Mu\u{308}nchen"), :place)
   expect has(each("Oxford University Press", "Smith & Co.", "[s.n.]"), :publisher)
   expect not has(each("Oxford University Press", "New Grub Street"), :place)
   expect not has("London : Penguin", :publisher)
 }
 
-test "the later areas" {
+test "the clues for the areas after the date" {
   expect has(each("300 p.", "xii, 300 p.", "v, 30p.", "[32] leaves", "3 v."), :extent)
   expect not has(each("1987. 300 p.", "Pages from a life", "3 men"), :extent)
   expect has("(Penguin classics)", :parenthesis)

@@ -29,7 +29,7 @@ test "a card with no decision of its own takes the first of those that agree" {
   expect texts_for(all, "a-b: c") == ["a—b", "c"]
 }
 
-test "it takes none if any two disagree, in a label, a cut or a mark" {
+test "a card takes no alike decision if any two disagree, in a label, a cut or a mark" {
   others = [
     decision("d:7", "Face /Off", [(:title, "Face"), (:note, "Off")]),
     decision("d:7", "Face /Off", [(:subtitle, "Face"), (:title, "Off")]),

@@ -50,7 +50,7 @@ test "wherever a card is cut, its words stay whole, and guesses stay guesses" (
   expect_words_and_guesses_kept(card_text(first, rest), picks)
 }
 
-test "the same holds for every short jumble of brackets and marks" {
+test "words and guesses are kept when any short jumble of brackets and marks is cut" {
   for jumble in jumbles(["a", " ", ":", ".", "-", "[", "]"], 5) {
     for text in [jumble, "[b{jumble}c]", "b{jumble}c"] { expect_words_and_guesses_kept(text, []) }
   }

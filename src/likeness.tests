@@ -13,7 +13,7 @@ test "any run of any dashes is one dash, even with spaces in it" {
   expect are_alike("{run}a{run}b{run}", "-a-b-")
 }
 
-test "any other difference counts" {
+test "texts aren't alike if they differ in anything but spaces and dashes" {
   other = each(
     "emma: a.-b",
     "Emma; a.-b",

@@ -6,7 +6,7 @@ expect digits(guess_depths("]a[".char_list())) == "0000"
 expect digits(aside_depths(`a "b" (c)`.char_list())) == "0001100110"
 expect digits(aside_depths(`7" a 9"`.char_list())) == "00000000"
 
-test "agrees with pairing by a stack" (steps: List<Step>) {
+test "the depths agree with pairing by a stack" (steps: List<Step>) {
   var expected = List.filled(steps.size + 1, 0), open = List<Int>()
   for at, step in steps {
     if step == 1 { open.push(at) }

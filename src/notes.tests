@@ -1,5 +1,5 @@
 // What a dash does in a note. The rules are in note_rules.stet.
-import ./outcomes { Outcome, clear, doubts, emma, emma_fields, outcome }
+import ./outcomes { Outcome, clear, emma, emma_fields, outcome }
 
 test "a spaced dash ends a note" {
   note = each(`"A Borzoi book."`, "Translation of: Que faire?")

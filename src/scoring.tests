@@ -11,7 +11,7 @@ test "a spaced mark is a separator, whatever follows it" {
   expect lead("Emma / {words}", :title, :contributor) > 0
 }
 
-test "without spaces, it takes a clue" {
+test "a mark without spaces needs a clue to be a separator" {
   expect lead(
     each("Emma/Jane Austen", "Emma/by Austen", "Henry V/W. Shakespeare"),
     :title,

@@ -36,7 +36,7 @@ type FewParts = List<(Joint, Phrase)> where it.size <= 4
 type Margin = Int where 0 <= it <= 8
 type Count = Int where 1 <= it <= 20
 
-test "finds what trying every division finds" (
+test "the search finds what trying every division finds" (
   first: Phrase,
   rest: FewParts,
   margin: Margin,
@@ -45,7 +45,7 @@ test "finds what trying every division finds" (
   expect_same_as_trying_all(card_text(first, rest), margin, count)
 }
 
-test "finds every tie, on a whole card" {
+test "the search finds every tie, on a whole card" {
   expect_same_as_trying_all(
     each(
       "Dune: Messiah: Part Two/Herbert. — Smallville, 1990",
