@@ -24,7 +24,10 @@ pub type Clue =
 
 fn name_clue(phrase: [Word]) -> Clue? {
   if phrase[0].is_in(vocabulary.roles) { return :role }
-  if phrase[0].shape is :lowercase and phrase.any(word => word.key == "by") { return :credit }
+  if phrase[0].shape is :lowercase and phrase.any(word => word.is_in(vocabulary.credit_words)) {
+    return :credit
+  }
+
   is_name = phrase[0].shape is :capitalized and phrase.all(word => {
     word.shape is :capitalized | :other or word.is_in(vocabulary.name_particles)
   })
@@ -36,16 +39,19 @@ fn edition_clue(phrase: [Word]) -> Clue? {
   at = try phrase.find_where(word => word.is_in(vocabulary.edition_words))
   if at == 0 { return none }  // "Ed. by Smith" and "Ed McBain" are people.
   is_certain = phrase[..at].all(word => {
-    word.shape is :number or word.is_in(vocabulary.edition_adjectives) or word.key == "and"
+    word.shape is :number
+      or word.is_in(vocabulary.edition_adjectives)
+      or word.is_in(vocabulary.edition_conjunctions)
   })
 
-  if is_certain and phrase[0].key != "and" { :edition } else { :possible_edition }
+  starts_midway = phrase[0].is_in(vocabulary.edition_conjunctions)
+  if is_certain and not starts_midway { :edition } else { :possible_edition }
 }
 
 fn is_extent(phrase: [Word]) -> Bool {
   // The "v" of "3 v." is a unit, but that of "v, 30 p." is a number.
   for at, word in phrase {
-    if (at > 0 and word.is_in(vocabulary.units)) or is_number_with_unit(word) { return true }
+    if (at > 0 and word.is_in(vocabulary.extent_units)) or is_number_with_unit(word) { return true }
     if word.shape is not :number and not word.is_roman() { break }
   }
 
@@ -54,15 +60,20 @@ fn is_extent(phrase: [Word]) -> Bool {
 
 // Accepts the "300p" of a typist who dropped the space.
 fn is_number_with_unit(word: Word) -> Bool {
-  word.number_suffix() is some(unit) and vocabulary.units.has(unit)
+  word.number_suffix() is some(unit) and vocabulary.extent_units.has(unit)
 }
 
 // Whether words in parentheses count pages, as "(xii, [4], 300 p.)" and "(p. 301-600)" do.
 fn is_page_count(phrase: [Word]) -> Bool {
-  at = phrase.find_where(word => word.is_in(vocabulary.units) or is_number_with_unit(word))
+  at = phrase.find_where(word => word.is_in(vocabulary.extent_units) or is_number_with_unit(word))
     else return false
   count = phrase[..at]
-  are_numbers = count.all(word => word.shape is :number or word.is_roman() or word.key is "" | "ca")
+  are_numbers = count.all(word => {
+    word.shape is :number
+      or word.is_roman()
+      or word.key.is_empty()
+      or word.is_in(vocabulary.approximations)
+  })
 
   // "(Vivid pages)" and "(Pages from history)" are names.
   is_name = phrase[0].shape is :capitalized and not count.any(word => word.shape is :number)

@@ -10,7 +10,7 @@ fn is_short_code(word: Word) -> Bool { word.shape is :capitalized | :number and 
 // Whether the word with this index is the "A" of "A life", or the "I" of "I was there".
 fn starts_phrase(card: Card, at: Size) -> Bool {
   word = card.words[at]
-  (word.is_in(vocabulary.articles) or word.key == "i")
+  word.is_in(vocabulary.phrase_openers)
     and card.words.get(at + 1) is some(next)
     and card.chars[word.end..next.start].all(char => char is ' ' | '[')
 }

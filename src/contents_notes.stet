@@ -4,6 +4,8 @@
 import ./cards { Card, Kind, Mark }
 import ./clues { Clue }
 import ./order
+import ./vocabulary
+import ./words
 
 type Stretch =
   | start    // What comes before the date.
@@ -13,8 +15,8 @@ type Stretch =
 
 fn is_before_contents(card: Card, mark: Mark, ahead: [Clue]) -> Bool {
   first = card.words[mark.next_word]
-  is_quoted = card.chars[first.start] is not 'C' | 'c'
-  ahead.has(:note) and first.key == "contents" and not is_quoted
+  is_quoted = words.is_symbol(card.chars[first.start])
+  ahead.has(:note) and first.is_in(vocabulary.contents_openers) and not is_quoted
 }
 
 fn ends_contents(kind: Kind, ahead: [Clue]) -> Bool {

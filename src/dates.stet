@@ -37,7 +37,7 @@ pub fn ends_year(card: Card, at: Size) -> Bool {
 
 fn is_day(word: Word) -> Bool {
   suffix = word.number_suffix() else return false
-  suffix is "" | "st" | "nd" | "rd" | "th" and word.key.size - suffix.size <= 2
+  word.key.size - suffix.size <= 2 and (suffix.is_empty() or vocabulary.ordinal_endings.has(suffix))
 }
 
 // Whether the word can be the end of "i.e.", so that a corrected year should follow it.
@@ -59,7 +59,7 @@ fn without_last_initials(lead: [Word]) -> [Word] {
 // Whether these words can be all of a date that comes before its year.
 fn is_lead_in(lead: [Word]) -> Bool {
   rest = without_last_initials(lead)
-  has_month = rest.any(word => word.is_in(words.months))
+  has_month = rest.any(word => word.is_in(vocabulary.months))
   rest.all(word => {
     word.key.is_empty()
       or word.is_in(vocabulary.before_year)
@@ -77,7 +77,7 @@ pub fn fits_lead_in(card: Card, mark: Mark) -> Bool {
     :abbreviation => true
     :period => previous.is_in(vocabulary.year_prefixes)
     :hyphen => is_day(previous)
-    :comma => is_day(previous) or previous.is_in(words.months) or ends_correction(previous)
+    :comma => is_day(previous) or previous.is_in(vocabulary.months) or ends_correction(previous)
     else => false
   }
 }
@@ -91,7 +91,7 @@ pub fn can_start_after(card: Card, mark: Size) -> Bool {
 
   // "1540 Broadway" is an address, and "1540 p." is a long book.
   if phrase.get(at + 1) is some(next)
-      and (next.shape is :capitalized or next.is_in(vocabulary.units)) {
+      and (next.shape is :capitalized or next.is_in(vocabulary.extent_units)) {
     return false
   }
 

@@ -2,6 +2,7 @@
 import ./cards { Card, Mark }
 import ./clues { Clue }
 import ./order
+import ./vocabulary
 
 const number_chars = ascii_set("0123456789x")
 
@@ -11,7 +12,8 @@ fn ends_size(card: Card, at: Size) -> Bool {
   if word.shape is not :number and card.words.get(at - 1)?.shape != :number { return false }
 
   unit = word.key.trim_start_chars(number_chars)
-  unit is "cm" | "mm" or (unit == "in" and card.chars.get(word.end) == '.')
+  vocabulary.size_units.has(unit)
+    or (card.chars.get(word.end) == '.' and vocabulary.size_units_with_period.has(unit))
 }
 
 // Whether a size stands by itself between this mark and the next: straight after the mark, or after

@@ -2,6 +2,7 @@
 // separate fields.
 import unicode
 import ./meaning { has_no_words, is_word_char }
+import ./vocabulary
 
 // These are the hyphens, the figure dash, the en dash and the minus sign.
 pub fn is_short_dash(char: Char) -> Bool { char is '-' | '\u{2010}'..='\u{2013}' | '\u{2212}' }
@@ -25,7 +26,7 @@ pub data Word {
   is_lone_month: Bool,
 }
 
-fn is_symbol(char: Char) -> Bool { unicode.is_punctuation_or_symbol(char) }
+pub fn is_symbol(char: Char) -> Bool { unicode.is_punctuation_or_symbol(char) }
 
 pub fn text_of(chars: [Char]) -> Text {
   var text = ""
@@ -51,8 +52,9 @@ fn Word.new(chars: [Char], start: Size, end: Size, earlier: [Word]) -> Word {
 
   // Catalogs often store an accent apart from its letter.
   key = unicode.nfc(unicode.lower(bare))
-  is_lone_month = short_months.has(key)
-    and not (earlier.last() is some(word) and (word.shape is :number or word.is_in(months)))
+  is_lone_month = vocabulary.short_months.has(key)
+    and not (earlier.last() is some(word)
+      and (word.shape is :number or word.is_in(vocabulary.months)))
   Word { start, end, key, shape: shape_of(bare), is_lone_month }
 }
 
@@ -89,10 +91,8 @@ pub fn find(chars: [Char]) -> List<Word> {
   words
 }
 
-// Whether the word is in a vocabulary, which is in lower case.
-pub fn Word.is_in(self, vocabulary: Set<Text>) -> Bool { vocabulary.has(@key) }
-
-pub fn vocabulary(entries: Str) -> Set<Text> { Set.of(entries.words().map(entry => "{entry}")) }
+// Whether the word is in one of the vocabulary's lists.
+pub fn Word.is_in(self, entries: Set<Text>) -> Bool { entries.has(@key) }
 
 pub fn Word.is_single_letter(self) -> Bool {
   @shape is :capitalized | :lowercase and @key.char_count() == 1
@@ -111,18 +111,7 @@ pub fn Word.number_suffix(self) -> Str? {
   if @shape is :number { @key.trim_start_chars(digits) } else { none }
 }
 
-const short_months = vocabulary("jan feb mar apr jun jul aug sep sept oct nov dec")
-
-pub const months = short_months.union(vocabulary("""
-  january february march april may june july august september october november december
-  """))
-
-const abbreviations = short_months.union(vocabulary("""
-  ed eds edn éd aufl ausg rev enl corr abr augm repr tr trans comp introd illus ill col al etc
-  mr mrs ms dr prof st ste mt ft jr sr co inc ltd bros corp dept univ pub publ assoc soc govt
-  pp vol vols no nos pt pts cm mm ca ser pbk hbk bibl port ports facsim facsims diagrs
-  mass conn calif pa va md mich minn wis ind tenn tex fla ont eng
-  """))
-
 // Whether a period after this word belongs to it.
-pub fn Word.is_abbreviation(self) -> Bool { @is_single_letter() or @is_in(abbreviations) }
+pub fn Word.is_abbreviation(self) -> Bool {
+  @is_single_letter() or @is_in(vocabulary.abbreviations)
+}
