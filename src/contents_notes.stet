@@ -30,11 +30,11 @@ fn Stretch.next(self, card: Card, mark: Mark, ahead: [Clue]) -> Stretch {
   if ahead.has(:isbn) { return :details }
 
   // Without a dash, "Contents" is just the next sentence of a title or a note.
-  is_dash = order.is_dash(mark.kind)
-  if not is_dash and self is :start | :note { return self }
+  is_after_dash = order.is_dash_mark(mark.kind)
+  if not is_after_dash and self is :start | :note { return self }
   if is_before_contents(card, mark, ahead) { return :contents }
   if ahead.has(:extent) or ahead.has(:parenthesis) { return :details }
-  if self is not :start and (is_dash or ahead.has(:note)) { :note } else { self }
+  if self is not :start and (is_after_dash or ahead.has(:note)) { :note } else { self }
 }
 
 // For each mark, whether it's inside one. `found` has the clues after each mark.

@@ -26,7 +26,7 @@ pub fn count(card: Card, junctions: [Junction]) -> Int {
 
     if ahead.has(:note) {
       stretch = :wording
-    } else if order.is_dash(mark.kind) {
+    } else if order.is_dash_mark(mark.kind) {
       stretch = :place
     } else if stretch is :wording and (mark.kind is :period or is_before_author) {
       stretch = :place

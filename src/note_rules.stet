@@ -43,7 +43,7 @@ fn NoteMark.kept_dash_points(self, slot: Slot) -> Int? {
 fn NoteMark.free_note_points(self, from: Slot, to: Slot) -> Int? {
   is_free_note = to is :note
     and from.area is :physical | :series | :notes
-    and order.is_dash(@kind)
+    and order.is_dash_mark(@kind)
     and not @is_before_known_field
   if is_free_note { -3 } else { none }
 }

@@ -30,11 +30,11 @@ pub table Slot        | label: Str            | area: Area {
 
 pub fn Slot.is_remainder(self) -> Bool { @label == "remainder" }
 
-pub fn is_dash(kind: Kind) -> Bool { kind is :period_dash | :dash }
+pub fn is_dash_mark(kind: Kind) -> Bool { kind is :period_dash | :dash }
 
 // A hyphen may be a dash that lost its spaces, and a period may have lost its dash.
 pub fn can_start_area(kind: Kind) -> Bool {
-  is_dash(kind) or kind is :hyphen | :period | :abbreviation
+  is_dash_mark(kind) or kind is :hyphen | :period | :abbreviation
 }
 
 table follows_in_area(from: Slot, kind: Kind, to: Slot) -> Bool {
@@ -111,7 +111,9 @@ pub fn can_follow(from: Slot, kind: Kind, to: Slot) -> Bool {
   if kind is :comma and to is :edition { return from.area is :title }
   if not can_start_area(kind) { return false }
   if to.is_remainder() { return to.area == from.area }
-  if from is :note and to is :note { return is_dash(kind) }  // A note can have several sentences.
+
+  // A note can have several sentences.
+  if from is :note and to is :note { return is_dash_mark(kind) }
   to is not :edition_contributor and (Int(from.area) < Int(to.area) or to.area is :notes)
 }
 

@@ -170,7 +170,7 @@ fn needs_clue(slot: Slot) -> Bool {
 }
 
 // The points for how much the words after the mark look like this field, or none if they can't be.
-fn Junction.likeness(self, from: Slot, to: Slot) -> Int? {
+fn Junction.field_points(self, from: Slot, to: Slot) -> Int? {
   if @note_mark.free_note_points(from, to) is some(points) { return points }
   clue_points = @clues.sum(clue => Int(evidence(to, clue)))
   if needs_clue(to) and clue_points <= 0 { none } else { base(to) + clue_points }
@@ -182,5 +182,5 @@ pub fn Junction.points(self, from: Slot, choice: Choice) -> Int? {
 
   :cut(to) = choice else return @keep_points(from)
   if not order.can_follow(from, @kind, to) or @note_mark.would_cut_contents(to) { return none }
-  (try @likeness(from, to)) + sequence_points(from, @kind, to) - @costs.cut
+  (try @field_points(from, to)) + sequence_points(from, @kind, to) - @costs.cut
 }

@@ -35,7 +35,7 @@ fn has_size_after(card: Card, mark: Size) -> Bool {
 // A hyphen with a space beside it is a dash that lost the other.
 fn ends_details(card: Card, mark: Mark) -> Bool {
   not mark.is_in_aside
-    and (order.is_dash(mark.kind)
+    and (order.is_dash_mark(mark.kind)
       or (mark.kind is :hyphen and mark.spacing is not :neither)
       or ends_size(card, mark.next_word - 1))
 }
