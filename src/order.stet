@@ -28,7 +28,12 @@ pub table Slot        | label: Str            | area: Area {
   after_notes         | "remainder"           | :notes
 }
 
-pub fn Slot.is_remainder(self) -> Bool { @label == "remainder" }
+// The search asks this for every choice at every mark, so it doesn't compare the label.
+pub fn Slot.is_remainder(self) -> Bool {
+  claim result == (@label == "remainder")
+
+  Int(self) >= Int(Slot.after_title)
+}
 
 pub fn is_dash_mark(kind: Kind) -> Bool { kind is :period_dash | :dash }
 
