@@ -1,5 +1,7 @@
 // Every word that the program knows, so this is the one place to add a language. Each entry is in
-// lower case, and one of several words has underscores in place of its spaces and periods.
+// lower case, and is one word unless its list says otherwise. An entry of several words has
+// underscores in place of its spaces and periods. In `places`, `unknown_publisher`, `no_date` and
+// `note_openers`, it can have up to three.
 
 fn list_of(entries: Str) -> Set<Text> { Set.of(entries.words().map(entry => "{entry}")) }
 
@@ -100,9 +102,8 @@ pub const size_units_with_period = list_of("in")
 pub const contents_openers = list_of("contents")
 
 pub const note_openers = contents_openers.union(list_of("""
-  includes including bibliography index summary translation originally previous
-  previously reprint reprinted first_published based_on cover_title title_from text_in thesis
-  sequel
+  includes including bibliography index summary translation originally previous previously reprint
+  reprinted first_published based_on cover_title title_from text_in thesis sequel
   """))
 
 // A period after one of these belongs to it.
