@@ -214,8 +214,7 @@ The full-width `：` `／` `；` `＝` `［` `］` count as part of the words. T
 in those brackets can be cut in two, so a card with any of them is doubtful until it's decided.
 
 ## How often it's right
-**A card can be misread and not be listed.** For instance, on a card with no spaced colon,
-"Client/Server Computing" reads as a title and an author. The scripts in test/ measure this:
+The scripts in test/ count the cards that are misread, and those that are listed as doubtful:
 
 | Cards | Used to set the weights | Listed | Misread | Misread and not listed |
 |-|-|-:|-:|-:|
@@ -226,6 +225,23 @@ in those brackets can be cut in two, so a card with any of them is doubtful unti
 Only the first row says anything about new cards, and it's a small sample. The books were described
 from memory, mostly in English, and each is typed in four regular ways. No library's own cards have
 been tried, so expect those to do worse.
+
+### Cards that are misread and not listed
+These mistakes are known, and the card isn't put on the doubtful list for any of them:
+
+- `Destino, S.A., 1975` and `John Smith, Jun., 1850` lose the publisher's end to the date. A date can
+  also take in what follows it, such as `300 S.`, an ISBN's bare number or a price.
+- `2nd ed., London` is read as a place. `Washington, D.C.--a history: the early years, 1800-1850.`
+  gets false publication details.
+- `BS 1629:1989` is divided, and `JFK:50 years on` isn't.
+- On a card with no spaced colon, `Client/Server Computing` is read as a title and an author.
+- With no size after it, `300 p. : ill. (1 col.)` gets the series `(1 col.)`.
+- A spaced dash cuts `Partial contents: A -- B`, `Thesis (Ph.D.) -- University of London` and
+  `p. 290 - 300` into two notes.
+- The closing period stays after an ISBN's X, `C++` and `Critical mass`. It goes from `24cm.`,
+  `9 in.` and `. . .`
+- Two cards with no blank line can pass for one, if the first's publisher is `Reprint Society` or the
+  second has `Ware, Wordsworth, 1906`.
 
 ## What's proved, and what's tested
 The proofs start from a card's text, once its lines are joined, and cover every card on which the
