@@ -1,20 +1,28 @@
 # cardreader
 
-Divides typed library descriptions into titles, contributors, editions, publishers and their other
-fields. It decides which punctuation is a separator and which belongs to the words, even where the
-typist dropped the spaces. It writes a labeled record for each card, and a list of doubtful cards.
+cardreader is a command for people who run a shared library catalog. Member libraries send them
+descriptions of books, each typed as one paragraph, which is called a card here. cardreader divides
+each card into labeled fields, such as its title, contributors, edition and publisher.
 
-    stet build -o tmp/cardreader
-    tmp/cardreader examples/cards.txt
+By convention, a spaced colon starts a subtitle, a slash starts the authors, and a dash starts a new
+area, such as the publication details. But typists drop the spaces, and real titles have the same
+marks in them. So cardreader scores the possible divisions of a card, and writes the best one as its
+record. It also writes a list of the doubtful cards, for a person to decide.
 
-Cards are UTF-8 paragraphs with blank lines between them. That file has these two:
+## Dividing a file of cards
+Cards are UTF-8 paragraphs with blank lines between them. The file examples/cards.txt has these two:
 
     Either/or:a fragment of life/Søren Kierkegaard.--2nd ed.--
     [London:Penguin],c1992.
 
     Star trek: Voyager/by Paul Ruditis.--New York:Pocket Books,2003.
 
-Each record starts with its card's file and line. A star marks a field that divisions disagree on.
+From the top of this project, build the command and run it on that file:
+
+    stet build -o tmp/cardreader
+    tmp/cardreader examples/cards.txt
+
+It prints a record for each card, and then the doubtful list:
 
     examples/cards.txt:1
       title: Either/or
@@ -51,7 +59,30 @@ Each record starts with its card's file and line. A star marks a field that divi
         publisher: Pocket Books
         date: 2003
 
-## Running it
+Each record starts with its card's file and line. The first card is clear, and the brackets of the
+cataloger's guess stay on both `[London]` and `[Penguin]`. The second is doubtful, since "Voyager" may
+or may not be a subtitle. The list shows both divisions, with a star beside the fields that they
+disagree on. You can [choose one](#deciding-the-doubtful-cards), and later runs will use it.
+
+## What's proved, and what's only tested
+The compiler proves these things, for every card that the program finishes reading:
+
+- Every word lands in exactly one field or in a visible remainder, whole and in order.
+- Words in square brackets stay in brackets, and no other words get any.
+- Unless you've decided the card, its record is an allowed division with the best score. If another
+  scores as well, the card is listed with both.
+- If you've decided the card, it gets your fields, and they can't change its words.
+
+It also proves that the list is saved only after checks have found that its file is none of the
+inputs, and has no cards or reviewer's work in it. The checks of what a file holds are only tested.
+
+**Nothing proves that a card is read correctly.** Finding the marks and giving them points are only
+tested, and so are splitting a file into cards, reading your decisions and printing the results. Of
+200 test cards that weren't used to tune the program, 14 are misread, and 2 of those aren't listed.
+See the [known misreadings](#cards-that-are-misread-and-not-listed), and
+[exactly what's proved and tested](#the-proofs-and-tests-in-detail).
+
+## Options and files
 Name any number of files, or none to read standard input.
 
 | Option | What it does |
@@ -59,19 +90,21 @@ Name any number of files, or none to read standard input.
 | `--review FILE` | Saves the doubtful list there, so that only the records are printed |
 | `--decisions FILE` | Takes the divisions that were chosen in that edited list. It can be given several times |
 | `--json` | Writes a JSON object on each line, whose `type` is `record` or `review` |
-| `--divisions N` | Shows up to N divisions of a doubtful card. It's 16 by default, and at least 2 |
+| `--divisions N` | Shows up to N divisions of a doubtful card, and says if there are more. It's 16 by default, and at least 2 |
+
+This saves the records and the list as JSON, in two files:
 
     tmp/cardreader --json --review tmp/doubtful.jsonl examples/cards.txt > tmp/records.jsonl
 
-It exits with 0 even if some cards are doubtful, with 2 for a wrong option, a file that can't be
-read, or a decision or an output that's refused, and with 3 if output couldn't be written. 100,000
-cards take five to seven seconds.
+The command exits with 0 even if some cards are doubtful, with 2 for a wrong option, a file that can't be
+read, or a decision or an output that's refused, and with 3 if output couldn't be written.
+100,000 cards take five to seven seconds.
 
 `--review` replaces a regular file only if it's empty or an earlier list, in either form. That's a
 file whose first line is `Doubtful cards: N of M`, or is a JSON object whose `type` is `review`. Any
 other is refused and left as it was. So is a list that has a `chosen` line, and a text list that
 `--decisions` would refuse, as for a slip like `* chosen`. So is an input, whatever it holds. A
-decisions file is an input, so standard output can't go to it either.
+decisions file is an input too, and a run whose standard output goes to any input is refused.
 
 ## Deciding the doubtful cards
 **Run** it, and save the list in its text form:
@@ -171,7 +204,8 @@ are labeled remainder.
 
 Each mark can be kept among the words or can start a field that the order allows. Its points come
 from how it was spaced, and from clues after it, such as a year, a name, "2nd ed." or a known place.
-The weights are in src/scoring.stet, and the word lists, mostly English, are in src/vocabulary.stet.
+The words that it knows are mostly English. To add a language, add to the lists in
+src/vocabulary.stet, which has them all. NOTES.md has the finer rules that aren't given here.
 
 A period that ends an area or the card stays after a month's abbreviation only if the word before
 that abbreviation is a number or another month. So "12 Oct." and "Jan.-Dec." keep it, and "El viejo
@@ -243,7 +277,7 @@ These mistakes are known, and the card isn't put on the doubtful list for any of
 - Two cards with no blank line can pass for one, if the first's publisher is `Reprint Society` or the
   second has `Ware, Wordsworth, 1906`.
 
-## What's proved, and what's tested
+## The proofs and tests in detail
 The proofs start from a card's text, once its lines are joined, and cover every card on which the
 program doesn't panic or run out of memory. They say nothing about whether a reading is correct.
 They stop at the fields and the doubts: that the printed records and list show those is only tested.
@@ -251,7 +285,7 @@ They stop at the fields and the doubts: that the printed records and list show t
 A word is a run of anything but spaces, ordinary dashes, square brackets and `: / ; = , .` So
 parentheses, quotes, `?` and `&` count as part of a word.
 
-**Proved,** of every division that's kept for an undecided card, including its record:
+**These are proved** of every division that's kept for an undecided card, including its record:
 - Each word is in exactly one field or remainder, whole and in order.
 - Each word is inside as many pairs of square brackets in its field as it was on the card, even if
   the card has stray brackets too. If it has no strays, each field closes as many as it opens.
@@ -262,7 +296,7 @@ parentheses, quotes, `?` and `&` count as part of a word.
 - The division's score is the sum of the points for its own cuts and labels, and for its last field.
 - No two divisions of a card have the same labels and texts.
 
-**Proved,** against every allowed way to divide the card at the marks that were found:
+**These are proved** against every allowed way to divide the card at the marks that were found:
 - None scores more than the record.
 - If two share the best score, the card has the doubt `tie`, and its first two divisions both have
   that score.
@@ -272,7 +306,7 @@ parentheses, quotes, `?` and `&` count as part of a word.
 Those take the marks, the points and which cuts are allowed as given. A separator that isn't found,
 or a bad weight, would leave them true.
 
-**Proved,** of decisions, once they've been read from their files:
+**These are proved** of decisions, once they've been read from their files:
 - A decision passes its check exactly if it has fields, and they have the words of its `card:` line,
   whole and in order, each inside as many pairs of square brackets.
 - A second decision for exactly the same text is refused if it differs from the first, and only then.
@@ -287,18 +321,19 @@ or a bad weight, would leave them true.
 - A decided card gets one record, and is never on the list. Any other card's record and entry are
   made without the decisions.
 
-**Proved,** of an undecided card:
+**These are proved** of an undecided card:
 - It has a doubt if it has a second division, or a remainder in its record.
 - It has the doubt `wide_mark` exactly if it has one of `：` `／` `；` `＝` `［` `］`.
 - It gets one record, and one entry in the list exactly if it has a doubt.
 
-**Proved,** of your files:
+**These are proved** of your files:
 - The list is saved only once the system has said that its file is none of the inputs, including the
   decisions files, and isn't where the records go. (That it's the file that `--review` names is
   checked at run time, by the limits in package.stet.)
-- The list is saved only if its file passed the latest checks of what it holds: that it's a list,
-  that it has no `chosen` line, and, for a text list, that `--decisions` would accept it. The checks
-  themselves, and that they're made again once the cards have been read, are only tested.
+- The list is saved only if its file passed the latest checks of what it holds. Either it's missing,
+  empty or no regular file, or it's a list that has no `chosen` line and, in the text form, that
+  `--decisions` would accept. The checks themselves, and that they're made again once the cards have
+  been read, are only tested.
 - If standard output is found to be a file, records are printed only once the system has said that
   it's none of the inputs, including the decisions files.
 
@@ -306,30 +341,48 @@ Those don't cover a file that's changed or swapped after it's checked, or one th
 goes to. Nor can the program see through a pipe. So `cat a | cardreader >> a` adds records to the
 cards, and `cardreader a --review b | cat > b` can lose the records.
 
-**Only tested:**
-- Finding the marks, the clues, the weights and the other doubts, by examples and by the counts
+**These are only tested:**
+- The marks, the clues, the weights and the other doubts are checked by examples, and by the counts
   under "How often it's right".
-- That a stray bracket, the dashes of an unfinished year, and the punctuation inside a field stay as
-  they were typed.
-- When a month's abbreviation keeps its period, and that `;--` and `:--` divide as a spaced dash
+- A stray bracket, the dashes of an unfinished year, and the punctuation inside a field stay as they
+  were typed.
+- A month's abbreviation keeps its period by the rule above. `;--` and `:--` divide as a spaced dash
   does, or else get the card listed.
-- That a card is listed if its date runs on, or if it's two cards with no blank line between them.
-- Where a date starts, where physical details and notes end, and when a colon with no spaces divides.
-  Generated cards check each of those.
-- That `--review` replaces a text list exactly if `--decisions` accepts it and finds no decision, on
-  generated edits.
-- That a card is listed if a whole dash starts the field after a colon or a semicolon.
-- Reading the decisions files, in order, and spelling out a card's control characters to match it.
-  Divisions of generated cards are chosen in their lists, to see that they become the records.
-- Which decisions are reported as matching no card, and what refusals and warnings say. Generated
-  typings and decisions go through the command, and are compared with a plain model.
-- Splitting a file into cards, against a plain model, and that every card reaches the output.
-- What's printed. Generated cards go through the command, and its records, list and JSON are read
-  back, to see that every word, guess, doubt, division and star is there.
-- Finding out whether standard output is a file.
-- That `--review` saves the whole list or none of it, under simulated crashes and disk failures.
-- That the program doesn't panic, on generated and damaged input and on some enormous cards.
+- A card is listed if its date runs on, or if it's two cards with no blank line between them, apart
+  from the known misreadings.
+- Generated cards check where a date starts, where physical details and notes end, and when a colon
+  with no spaces divides.
+- On generated edits, `--review` replaces a text list exactly if `--decisions` accepts it and finds
+  no decision.
+- A card is listed if a whole dash starts the field after a colon or a semicolon.
+- The decisions files are read in order, and a card's control characters are spelled out to match
+  them. Divisions of generated cards are chosen in their lists, to see that they become the records.
+- The right decisions are reported as matching no card, and refusals and warnings have the right
+  words. Generated typings and decisions go through the command, and are compared with a plain model.
+- A file is split into cards as a plain model splits it, and every card reaches the output.
+- Generated cards go through the command, and its records, list and JSON are read back, to see that
+  every word, guess, doubt, division and star is there.
+- The program can tell whether standard output is a file.
+- `--review` saves the whole list or none of it, under simulated crashes and disk failures.
+- The program doesn't panic on generated and damaged input, or on some enormous cards.
+
+## Finding your way in the code
+The code and most tests are in src/, and the scripts in test/ try the built command. To check a
+change, run `stet prove --thorough` and then `stet test --thorough --scripts`.
+
+| Job | Files in src/ |
+|-|-|
+| Running the command, and splitting files into cards | main.stet, batch.stet, paragraphs.stet |
+| Deciding whether `--review` may replace a file | replacing.stet |
+| Listing the words that the program knows | vocabulary.stet |
+| Finding a card's words, marks and brackets | words.stet, cards.stet, nesting.stet |
+| Recognizing what's beside a mark | clues.stet, phrases.stet, dates.stet, codes.stet, sizes.stet, contents_notes.stet |
+| Ordering the fields, and giving points | order.stet, scoring.stet, note_rules.stet |
+| Finding the best divisions, and the doubts | search.stet, fields.stet, reading.stet, imprints.stet |
+| Reading and applying decisions | edited_list.stet, decisions.stet, wording.stet, likeness.stet |
+| Printing | report.stet, json_report.stet |
 
 The claims about a card are at the top of `read`, in src/reading.stet. The terms that they use are
 in src/meaning.stet, guesses.stet, totals.stet, order.stet and fields.stet. Those about decisions are
-in src/decisions.stet, wording.stet and batch.stet.
+in src/decisions.stet, wording.stet and batch.stet, and those about files are in src/main.stet and
+replacing.stet.
