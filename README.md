@@ -71,7 +71,8 @@ The compiler proves these things, for every card that the program finishes readi
 - Words in square brackets stay in brackets, and no other words get any.
 - Unless you've decided the card, its record is an allowed division with the best score. If another
   scores as well, the card is listed with both.
-- If you've decided the card, it gets your fields, and they can't change its words.
+- If you've decided the card, it gets your fields, and they can't change its words. For a card with
+  control characters, the words are checked on every run instead, and the rest is only tested.
 
 It also proves that the list is saved only after checks have found that its file is none of the
 inputs, and has no cards or reviewer's work in it. The checks of what a file holds are only tested.
